@@ -1,0 +1,59 @@
+// Handles one connection: it reads each command and sends the reply.
+import net
+import tasks
+import server/listener { Connection }
+import ./broker { Hub }
+import ./protocol
+import ./terms { Declaration, Name }
+
+pub const options: listener.Options = listener.Options {
+  files_per_connection: 0,
+  read_timeout: 60s,
+  shutdown_timeout: 4s,
+  limits: tasks.Limits { cpu: :per_slice(10s) },
+}
+
+// However its connection ends, a publisher gives up its topic.
+unique type Publisher { topic: Name } cleanup Hub.remove_publisher(topic)
+
+pub fn handle_connection(edit connection: Connection) {
+  var publisher: Publisher? = none
+  loop {
+    connection.mark_idle()
+    line = connection.read_line(protocol.max_line_size)
+
+    // A bad line closes the connection, since the client may be speaking some other protocol.
+    command = protocol.parse_command(line) else return connection.send("bad\n")
+    match command {
+      :declare(topic, declaration) => {
+        if publisher is not none { return connection.send("bad\n") }
+        publisher = declare(edit connection, topic, declaration)
+      }
+    }
+  }
+}
+
+fn declare(edit connection: Connection, topic: Name, declaration: Declaration) -> Publisher? {
+  match Hub.declare(topic, declaration) {
+    :declared => {
+      publisher = Publisher { topic }
+
+      // Its interval may be long. TCP keepalive drops a dead one.
+      connection.idle_timeout = forever
+      connection.send("ok\n")
+      return publisher
+    }
+    :taken => connection.send("refused taken\n")
+  }
+
+  none
+}
+
+// The listener calls this whenever a connection ends, unless handle_connection returned normally.
+pub fn send_goodbye(socket: net.Conn, reason: listener.EndReason) {
+  match reason {
+    :full => _ = Net.write(socket, "refused full\n")
+    :too_long => _ = Net.write(socket, "bad\n")
+    :draining | :idle | :stopped(_) | :closed | :aborted => {}
+  }
+}

@@ -1,0 +1,20 @@
+// The names and numbers in which publishers, subscribers and the operator state their terms.
+
+pub const max_name_size = 64
+pub const max_payload_size = 65_536
+pub const max_span = 1_000_000
+
+const name_characters =
+  ascii_set_where(c => c is 'a'..='z' | 'A'..='Z' | '0'..='9' | '.' | '_' | '-' | '/')
+
+// The name of a topic or a link.
+pub type Name = Text
+  where 1 <= it.size <= max_name_size and it.bytes.all(c => name_characters.has(c))
+
+// An interval or a deadline, in ticks.
+pub type Span = Int where 1 <= it <= max_span
+
+pub type PayloadSize = Int where 0 <= it <= max_payload_size
+
+// A publisher's promise: no payload over `largest` bytes, and no two less than `interval` apart.
+pub data Declaration { largest: PayloadSize, interval: Span }

@@ -4,23 +4,26 @@ import tasks
 import server/listener
 import ./broker { Broker, Hub }
 import ./talk
+import ./ticker
 
 // A telemetry broker that accepts a subscription only if it can meet its deadline.
 data Options is cli.Cli {
-  listen: net.Address,  // where publishers and subscribers connect
+  listen: net.Address,             // where publishers and subscribers connect
+  tick: ticker.TickLength = 10ms,  // how long a tick lasts
 }
 
 // The exit code is 2 for a bad option, and 1 for any other failure.
 fn main() {
-  Options { listen: address } = cli.read<Options>("lanes")
+  Options { listen: address, tick } = cli.read<Options>("lanes")
   with Hub = Broker.new() {
     has_listened = listener.serve(
       address.host,
       address.port,
       talk.options,
       port => Console.line("listening on {address.line_with_port(port)}"),
-      connection => talk.handle_connection(edit connection),
+      connection => talk.handle_connection(edit connection, tick),
       talk.send_goodbye,
+      background: () => ticker.run(tick),
     )
     if not has_listened { tasks.quit(1) }
   }

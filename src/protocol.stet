@@ -3,10 +3,14 @@ import ./terms { Declaration, Name, PayloadSize, Span }
 
 pub const max_line_size = 256
 
-pub type Command = declare(topic: Name, declaration: Declaration)
+pub type Command =
+  | clock
+  | declare(topic: Name, declaration: Declaration)
+  | publish(size: PayloadSize)
 
 pub fn parse_command(line: [u8]) -> Command? {
   match (try line.utf8()).words().list() {
+    ["clock"] => :clock
     ["declare", topic, largest, interval] => {
       declaration = Declaration {
         largest: try parse_payload_size(largest),
@@ -15,6 +19,7 @@ pub fn parse_command(line: [u8]) -> Command? {
 
       :declare(try Name.of(topic), declaration)
     }
+    ["publish", size] => :publish(try parse_payload_size(size))
     else => none
   }
 }
@@ -33,3 +38,5 @@ expect parse_command("declare strain 8 {each("0", "-1", "1000001", "999999999999
 
 expect parse_command("declare {each("a*", "é", "a".repeat(65))} 8 1") is none
 expect parse_command(each("", "declare", "declare strain 8", "declare strain 8 1 1")) is none
+expect parse_command("publish 0") == :publish(0)
+expect parse_command("publish 65537") is none

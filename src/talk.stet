@@ -4,7 +4,7 @@ import tasks
 import server/listener { Connection }
 import ./broker { Hub }
 import ./protocol
-import ./terms { Declaration, Name }
+import ./terms { Declaration, Name, Payload, PayloadSize }
 
 pub const options: listener.Options = listener.Options {
   files_per_connection: 0,
@@ -16,7 +16,7 @@ pub const options: listener.Options = listener.Options {
 // However its connection ends, a publisher gives up its topic.
 unique type Publisher { topic: Name } cleanup Hub.remove_publisher(topic)
 
-pub fn handle_connection(edit connection: Connection) {
+pub fn handle_connection(edit connection: Connection, tick_length: Duration) {
   var publisher: Publisher? = none
   loop {
     connection.mark_idle()
@@ -25,9 +25,15 @@ pub fn handle_connection(edit connection: Connection) {
     // A bad line closes the connection, since the client may be speaking some other protocol.
     command = protocol.parse_command(line) else return connection.send("bad\n")
     match command {
+      :clock => connection.send("ok {Hub.current_tick()} {tick_length.micros()}\n")
       :declare(topic, declaration) => {
         if publisher is not none { return connection.send("bad\n") }
         publisher = declare(edit connection, topic, declaration)
+      }
+      :publish(size) => {
+        topic = publisher?.topic else return connection.send("bad\n")
+        payload = read_payload(edit connection, size)
+        connection.send(publish(topic, payload))
       }
     }
   }
@@ -47,6 +53,21 @@ fn declare(edit connection: Connection, topic: Name, declaration: Declaration) -
   }
 
   none
+}
+
+// The line ending after a payload catches most wrong sizes, which then fail with :too_long.
+fn read_payload(edit connection: Connection, size: PayloadSize) -> Payload {
+  payload = connection.read_exact(size)
+  _ = connection.read_line(0)
+  payload
+}
+
+fn publish(topic: Str, payload: Payload) -> Text {
+  match Hub.publish(topic, payload) {
+    :accepted(tick) => "ok {tick}\n"
+    :refused(:too_large) => "refused too_large\n"
+    :refused(:too_soon(allowed_at)) => "refused too_soon {allowed_at}\n"
+  }
 }
 
 // The listener calls this whenever a connection ends, unless handle_connection returned normally.

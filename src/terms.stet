@@ -11,10 +11,15 @@ const name_characters =
 pub type Name = Text
   where 1 <= it.size <= max_name_size and it.bytes.all(c => name_characters.has(c))
 
+// The number of ticks since the broker started. The limit only keeps sums from overflowing.
+pub type Tick = Int where 0 <= it <= 1 << 62
+
 // An interval or a deadline, in ticks.
 pub type Span = Int where 1 <= it <= max_span
 
 pub type PayloadSize = Int where 0 <= it <= max_payload_size
+
+pub type Payload = List<u8> where it.size <= max_payload_size
 
 // A publisher's promise: no payload over `largest` bytes, and no two less than `interval` apart.
 pub data Declaration { largest: PayloadSize, interval: Span }

@@ -3,6 +3,11 @@
 pub const max_name_size = 64
 pub const max_payload_size = 65_536
 pub const max_span = 1_000_000
+pub const max_capacity = 1_000_000
+
+// A message crosses a link as a frame, which is a header and then the payload.
+pub const header_size = 12
+pub const max_frame_size = header_size + max_payload_size
 
 const name_characters =
   ascii_set_where(c => c is 'a'..='z' | 'A'..='Z' | '0'..='9' | '.' | '_' | '-' | '/')
@@ -17,9 +22,14 @@ pub type Tick = Int where 0 <= it <= 1 << 62
 // An interval or a deadline, in ticks.
 pub type Span = Int where 1 <= it <= max_span
 
+// The bytes that a link carries in one tick.
+pub type Capacity = Int where 1 <= it <= max_capacity
+
 pub type PayloadSize = Int where 0 <= it <= max_payload_size
 
 pub type Payload = List<u8> where it.size <= max_payload_size
 
 // A publisher's promise: no payload over `largest` bytes, and no two less than `interval` apart.
 pub data Declaration { largest: PayloadSize, interval: Span }
+
+pub fn Declaration.largest_frame(self) -> Int { header_size + @largest }

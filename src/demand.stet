@@ -1,0 +1,146 @@
+// The schedulability check. Sending the earliest deadline first meets every deadline, provided that
+// for every n, the bytes that can fall due in the next n ticks fit in n ticks of the link.
+//
+// The bytes that one subscription can have due rise in steps, one for each message. The check uses
+// the straight line over the tops of those steps, which makes it conservative, and quick.
+must only panic explicitly
+
+import ./terms { Capacity, Declaration, Span, max_frame_size, max_span }
+
+// Rates are in parts of a byte per tick, and are rounded up. This number is divisible by 1 to 16,
+// so most short intervals need no rounding.
+pub const parts_per_byte = 720_720
+
+pub type Rate = Int where 0 <= it <= max_frame_size * parts_per_byte
+pub type Burst = Int where 0 <= it <= max_frame_size
+pub type Delay = Int where 0 <= it <= 2 * max_span
+
+// At most `burst` bytes fall due `delay` ticks from now, and at most `rate` in each tick after
+// that.
+pub data Demand { burst: Burst, delay: Delay, rate: Rate }
+
+// The most that a subscription can demand, whenever it starts to.
+pub fn worst_case(declaration: Declaration, deadline: Span) -> Demand {
+  Demand { burst: declaration.largest_frame(), delay: deadline, rate: rate_of(declaration) }
+}
+
+pub fn rate_of(declaration: Declaration) -> Rate {
+  claim result * declaration.interval >= declaration.largest_frame() * parts_per_byte
+
+  (declaration.largest_frame() * parts_per_byte).ceil_div(declaration.interval)
+}
+
+// A number of ticks from now, which has no upper limit.
+pub spec data Horizon { ticks: Int }
+
+pub spec fn Demand.parts_due(self, ticks: Int) -> Int {
+  claim result >= 0
+
+  if ticks < @delay { 0 } else { @burst * parts_per_byte + @rate * (ticks - @delay) }
+}
+
+pub spec fn total_due(demands: [Demand], ticks: Int) -> Int {
+  demands.sum(demand => demand.parts_due(ticks))
+}
+
+pub spec fn total_rate(demands: [Demand]) -> Int { demands.sum(demand => demand.rate) }
+
+pub spec fn fits_within(demands: [Demand], capacity: Int, ticks: Int) -> Bool {
+  ticks < 0 or total_due(demands, ticks) <= capacity * parts_per_byte * ticks
+}
+
+pub spec fn is_feasible(demands: [Demand], capacity: Int) -> Bool {
+  total_rate(demands) <= capacity * parts_per_byte
+    and every horizon: Horizon { fits_within(demands, capacity, horizon.ticks) }
+}
+
+pub fn fit(demands: [Demand], capacity: Capacity) -> Bool {
+  claim result == is_feasible(demands, capacity)
+
+  by_delay = demands.sorted_by(demand => demand.delay)
+  proof order_is_ignored(demands, by_delay, capacity)
+  sorted_fit(by_delay, capacity)
+}
+
+// The total only jumps at a demand's delay, and between jumps it grows no faster than the link's
+// room does. So it's enough to look at the jumps.
+fn sorted_fit(demands: [Demand], capacity: Capacity) -> Bool {
+  proved require is_sorted_by_delay(demands)
+  claim result == is_feasible(demands, capacity)
+
+  supply = capacity * parts_per_byte
+  var ticks: Delay = 0, due = 0, rate = 0
+  for at, demand in demands {
+    invariant 0 <= rate <= supply and 0 <= due <= supply * ticks
+    invariant ticks == if at == 0 { 0 } else { demands[at - 1].delay }
+    invariant rate == total_rate(demands[..at]) and due == total_due(demands[..at], ticks)
+    invariant is_feasible(demands[..at], capacity)
+
+    proof grows_linearly(demands[..at], ticks, demand.delay)
+    proof one_more(demands[..at], demand, capacity)
+    prove demands[..at + 1] == demands[..at] + [demand]
+    due += rate * (demand.delay - ticks) + demand.burst * parts_per_byte
+    rate += demand.rate
+    ticks = demand.delay
+    if rate > supply or due > supply * ticks {
+      proof part_is_feasible(demands, at + 1, capacity)
+      return false
+    }
+  }
+
+  true
+}
+
+spec fn is_sorted_by_delay(demands: [Demand]) -> Bool {
+  every later in 0..demands.size {
+    every earlier in 0..later { demands[earlier].delay <= demands[later].delay }
+  }
+}
+
+proof fn order_is_ignored(a: [Demand], b: [Demand], capacity: Int) {
+  require is_permutation(a, b)
+  claim is_feasible(a, capacity) == is_feasible(b, capacity)
+
+  prove every horizon: Horizon { total_due(a, horizon.ticks) == total_due(b, horizon.ticks) } by {
+    permutation_sum(a, b, demand => demand.parts_due(horizon.ticks))
+  }
+}
+
+proof fn grows_linearly(demands: [Demand], from: Int, to: Int) {
+  require from <= to, every demand in demands { demand.delay <= from }
+  claim total_due(demands, to) == total_due(demands, from) + total_rate(demands) * (to - from)
+
+  if demands.size > 0 { grows_linearly(demands[..demands.size - 1], from, to) }
+}
+
+proof fn one_more(demands: [Demand], last: Demand, capacity: Int) {
+  require is_feasible(demands, capacity), every demand in demands { demand.delay <= last.delay }
+  claim is_feasible(demands + [last], capacity)
+    == (total_rate(demands + [last]) <= capacity * parts_per_byte
+      and fits_within(demands + [last], capacity, last.delay))
+
+  spec all = demands + [last]
+  if total_rate(all) <= capacity * parts_per_byte and fits_within(all, capacity, last.delay) {
+    prove every horizon: Horizon { fits_within(all, capacity, horizon.ticks) } by {
+      if horizon.ticks >= last.delay { grows_linearly(all, last.delay, horizon.ticks) }
+    }
+  } else if is_feasible(all, capacity) {
+    feasible_within(all, capacity, last.delay)
+  }
+}
+
+pub proof fn feasible_within(demands: [Demand], capacity: Int, ticks: Int) {
+  require is_feasible(demands, capacity)
+  claim fits_within(demands, capacity, ticks)
+
+  prove fits_within(demands, capacity, Horizon { ticks }.ticks)
+}
+
+proof fn part_is_feasible(demands: [Demand], count: Int, capacity: Int) {
+  require 0 <= count <= demands.size
+  claim if is_feasible(demands, capacity) { is_feasible(demands[..count], capacity) }
+
+  prove every horizon: Horizon {
+    total_due(demands[..count], horizon.ticks) <= total_due(demands, horizon.ticks)
+  }
+}

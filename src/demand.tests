@@ -1,0 +1,47 @@
+import ./terms { header_size }
+
+fn lane(frame_size: Int, interval: Span, deadline: Span) -> Demand {
+  worst_case(Declaration { largest: frame_size - header_size, interval }, deadline)
+}
+
+test "a message has to fit in the ticks before its deadline" {
+  expect fit([lane(100, interval: 50, deadline: 4)], 25)
+  expect not fit([lane(101, interval: 50, deadline: 4)], 25)
+}
+
+test "a link can be reserved to its last byte, and no deadline makes room for more" {
+  third = lane(100, interval: 3, deadline: 3)
+  expect fit([third, third, third], 100)
+  expect not fit([third, third, third, lane(12, interval: max_span, deadline: max_span)], 100)
+}
+
+test "a rare urgent message that fills a tick leaves room for patient ones" {
+  urgent = lane(100, interval: 1000, deadline: 1)
+  expect fit([lane(90, interval: 1, deadline: 2), urgent], 100)
+  expect not fit([lane(90, interval: 1, deadline: 1), urgent], 100)
+}
+
+test "the largest terms don't overflow" {
+  heaviest = lane(max_frame_size, interval: 1, deadline: max_span)
+  expect fit(List.filled(15, heaviest), terms.max_capacity)
+  expect not fit(List.filled(1000, heaviest), terms.max_capacity)
+}
+
+type Few = Int where 1 <= it <= 12
+type SmallLink = Int where 1 <= it <= 120
+
+test "what passes the check also fits when whole messages are counted" (
+  lanes: List<(Few, Few, Few)>,
+  capacity: SmallLink,
+) {
+  demands = lanes.map(((size, interval, deadline)) => lane(12 * size, interval, deadline))
+  if not fit(demands, capacity) { return }
+  for ticks in 1..200 {
+    var due = 0
+    for (size, interval, deadline) in lanes {
+      if ticks >= deadline { due += 12 * size * (1 + (ticks - deadline) / interval) }
+    }
+
+    expect due <= capacity * ticks
+  }
+}

@@ -29,6 +29,10 @@ pub type PayloadSize = Int where 0 <= it <= max_payload_size
 
 pub type Payload = List<u8> where it.size <= max_payload_size
 
+pub type Frame = List<u8> where header_size <= it.size <= max_frame_size
+
+pub type SubscriberId = distinct Int
+
 // A publisher's promise: no payload over `largest` bytes, and no two less than `interval` apart.
 pub data Declaration { largest: PayloadSize, interval: Span }
 

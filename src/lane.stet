@@ -1,0 +1,96 @@
+// One reserved subscription, and the messages that it has yet to be sent. Each subscriber has a
+// connection of its own, so a frame can be cut at any byte and resumed in a later tick at no cost.
+must only panic explicitly
+
+import ./demand { Demand }
+import ./terms { Declaration, Frame, Name, Span, SubscriberId, Tick }
+
+// `due` is the last tick in which the frame's final byte may leave.
+pub data Message { frame: Frozen<Frame>, due: Int }
+
+pub type Lane {
+  pub readonly subscriber: SubscriberId,
+  pub readonly topic: Name,
+  pub readonly declaration: Declaration,
+  pub readonly deadline: Span,
+  pub readonly next_allowed: Int = 0,  // the first tick in which another message may arrive
+  pub readonly queue: Deque<Message> = Deque(),
+  pub readonly sent: Size = 0,  // how many bytes of the first message have left
+}
+  claim if @queue.size == 0 { @sent == 0 } else { @sent < @queue[0].frame.size }
+
+  // What's queued obeyed the declaration, in its size and in its spacing.
+  claim every message in @queue.items() {
+    message.frame.size <= @declaration.largest_frame()
+      and message.due + @declaration.interval <= @next_allowed + @deadline
+  }
+  claim is_spaced(@queue.items(), @declaration.interval)
+
+spec fn is_spaced(messages: [Message], interval: Int) -> Bool {
+  every later in 0..messages.size {
+    every earlier in 0..later { messages[earlier].due + interval <= messages[later].due }
+  }
+}
+
+pub fn Lane.new(
+  subscriber: SubscriberId,
+  topic: Name,
+  declaration: Declaration,
+  deadline: Span,
+) -> Lane {
+  Lane { subscriber, topic, declaration, deadline }
+}
+
+pub fn Lane.worst_case(self) -> Demand { demand.worst_case(@declaration, @deadline) }
+
+pub fn Lane.next_due(self) -> Int? { @queue.first()?.due }
+
+// The bytes that are waiting to leave, in order.
+pub spec fn Lane.unsent(self) -> [u8] {
+  if @queue.size == 0 { return [] }
+  @queue[0].frame.value[@sent..] + frames_of(@queue.items()[1..])
+}
+
+spec fn frames_of(messages: [Message]) -> [u8] { messages.flat_map(message => message.frame.value) }
+
+pub spec fn Lane.has_terms_of(self, other: Lane) -> Bool {
+  @subscriber == other.subscriber
+    and @topic == other.topic
+    and @declaration == other.declaration
+    and @deadline == other.deadline
+}
+
+// Whether a frame of this size that arrives now obeys the declaration.
+pub spec fn Lane.allows(self, frame_size: Int, now: Int) -> Bool {
+  frame_size <= @declaration.largest_frame() and now >= @next_allowed
+}
+
+pub fn Lane.enqueue(edit self, frame: Frozen<Frame>, now: Tick) {
+  proved require @allows(frame.size, now)
+  claim @queue.items() == old @queue.items() + [Message { frame, due: now + @deadline }]
+  claim @unsent() == old @unsent() + frame.value
+  claim @has_terms_of(old self)
+
+  @queue.push_back(Message { frame, due: now + @deadline })
+  @next_allowed = now + @declaration.interval
+}
+
+// Moves as much of the first message to `output` as fits in `room`, and returns how much that was.
+pub fn Lane.send(edit self, room: Size, edit output: List<u8>) -> Size {
+  proved require @queue.size > 0
+  claim result == min(room, old @queue[0].frame.size - old @sent)
+  claim output.size == old output.size + result
+  claim output + @unsent() == old output + old @unsent()
+  claim @has_terms_of(old self) and @next_allowed == old @next_allowed
+
+  frame = @queue[0].frame
+  size = min(room, frame.size - @sent)
+  output.extend(frame[@sent..@sent + size])
+  @sent += size
+  if @sent == frame.size {
+    @queue.pop_front()
+    @sent = 0
+  }
+
+  size
+}

@@ -2,7 +2,7 @@
 // connection of its own, so a frame can be cut at any byte and resumed in a later tick at no cost.
 must only panic explicitly
 
-import ./demand { Demand }
+import ./demand { Demand, Horizon, parts_per_byte }
 import ./terms { Declaration, Frame, Name, Span, SubscriberId, Tick }
 
 // `due` is the last tick in which the frame's final byte may leave.
@@ -45,6 +45,47 @@ pub fn Lane.worst_case(self) -> Demand { demand.worst_case(@declaration, @deadli
 
 pub fn Lane.next_due(self) -> Int? { @queue.first()?.due }
 
+// No message is overdue, and none arrived in the future.
+pub spec fn Lane.is_on_time(self, now: Int) -> Bool {
+  @next_allowed <= now + @declaration.interval
+    and every message in @queue.items() { message.due > now }
+}
+
+pub spec fn Lane.has_message_due_by(self, tick: Int) -> Bool {
+  @queue.size > 0 and @queue[0].due <= tick
+}
+
+// The most that can fall due in the next `ticks`, counting what's queued and what may yet arrive.
+pub spec fn Lane.owed(self, now: Int, ticks: Int) -> Int {
+  claim result >= 0
+
+  (burst, delay) = if @queue.size > 0 {
+    (@queue[0].frame.size - @sent, @queue[0].due - now)
+  } else {
+    (@declaration.largest_frame(), max(@next_allowed - now, 0) + @deadline)
+  }
+
+  if ticks < delay {
+    0
+  } else {
+    burst * parts_per_byte + @worst_case().rate * (ticks - delay)
+  }
+}
+
+// What the lane can demand from now on. It's worse than `worst_case` if a message has been waiting.
+pub fn Lane.outlook(self, now: Tick) -> Demand {
+  proved require @is_on_time(now)
+  claim every horizon: Horizon { result.parts_due(horizon.ticks) == @owed(now, horizon.ticks) }
+  claim result.rate == @worst_case().rate
+
+  worst = @worst_case()
+  if @queue.first() is some(message) {
+    Demand { ..worst, burst: message.frame.size - @sent, delay: message.due - now }
+  } else {
+    Demand { ..worst, delay: max(@next_allowed, now) - now + @deadline }
+  }
+}
+
 // The bytes that are waiting to leave, in order.
 pub spec fn Lane.unsent(self) -> [u8] {
   if @queue.size == 0 { return [] }
@@ -69,7 +110,12 @@ pub fn Lane.enqueue(edit self, frame: Frozen<Frame>, now: Tick) {
   proved require @allows(frame.size, now)
   claim @queue.items() == old @queue.items() + [Message { frame, due: now + @deadline }]
   claim @unsent() == old @unsent() + frame.value
-  claim @has_terms_of(old self)
+  claim @has_terms_of(old self) and @next_allowed == now + @declaration.interval
+
+  // The message was already counted among those that might arrive.
+  claim every horizon: Horizon {
+    @owed(now, horizon.ticks) <= (old self).owed(now, horizon.ticks)
+  }
 
   @queue.push_back(Message { frame, due: now + @deadline })
   @next_allowed = now + @declaration.interval

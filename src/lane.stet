@@ -106,11 +106,19 @@ pub spec fn Lane.allows(self, frame_size: Int, now: Int) -> Bool {
   frame_size <= @declaration.largest_frame() and now >= @next_allowed
 }
 
+pub spec fn Lane.has_queued(self, frame: Frozen<Frame>, now: Int, before: Lane) -> Bool {
+  @has_terms_of(before)
+    and @next_allowed == now + @declaration.interval
+    and @unsent() == before.unsent() + frame.value
+    and @queue.items().last() is some(message)
+    and message.due == now + @deadline
+    and message.frame == frame
+    and @queue.items() == before.queue.items() + [message]
+}
+
 pub fn Lane.enqueue(edit self, frame: Frozen<Frame>, now: Tick) {
   proved require @allows(frame.size, now)
-  claim @queue.items() == old @queue.items() + [Message { frame, due: now + @deadline }]
-  claim @unsent() == old @unsent() + frame.value
-  claim @has_terms_of(old self) and @next_allowed == now + @declaration.interval
+  claim @has_queued(frame, now, old self)
 
   // The message was already counted among those that might arrive.
   claim every horizon: Horizon {
@@ -127,7 +135,7 @@ pub fn Lane.send(edit self, room: Size, edit output: List<u8>) -> Size {
   claim result == min(room, old @queue[0].frame.size - old @sent)
   claim output.size == old output.size + result
   claim output + @unsent() == old output + old @unsent()
-  claim @has_terms_of(old self) and @next_allowed == old @next_allowed
+  claim @has_sent(result, old self)
 
   frame = @queue[0].frame
   size = min(room, frame.size - @sent)
@@ -139,4 +147,51 @@ pub fn Lane.send(edit self, room: Size, edit output: List<u8>) -> Size {
   }
 
   size
+}
+
+// Whether only sending has happened since `before`: what's still queued has the deadline that it
+// had.
+pub spec fn Lane.is_remainder_of(self, before: Lane) -> Bool {
+  @has_terms_of(before)
+    and @next_allowed == before.next_allowed
+    and @queue.size <= before.queue.size
+    and @queue.items() == before.queue.items()[before.queue.size - @queue.size..]
+}
+
+pub spec fn Lane.has_sent(self, size: Int, before: Lane) -> Bool {
+  @has_terms_of(before)
+    and @next_allowed == before.next_allowed
+    and before.queue.size > 0
+    and if before.sent + size == before.queue[0].frame.size {
+      @queue.items() == before.queue.items()[1..] and @sent == 0
+    } else {
+      @queue.items() == before.queue.items() and @sent == before.sent + size
+    }
+}
+
+// Each byte that's sent comes off what's owed, from its message's deadline on.
+pub proof fn sending_pays(before: Lane, after: Lane, size: Int, now: Int, ticks: Int) {
+  require after.has_sent(size, before)
+  claim if before.has_message_due_by(now + ticks) {
+    after.owed(now, ticks) <= before.owed(now, ticks) - size * parts_per_byte
+  } else {
+    not after.has_message_due_by(now + ticks)
+  }
+
+  if after.queue.size < before.queue.size {
+    spec delay = before.queue[0].due - now
+    spec next_delay = if after.queue.size > 0 {
+      after.queue[0].due - now
+    } else {
+      max(after.next_allowed - now, 0) + after.deadline
+    }
+
+    prove next_delay >= delay + before.declaration.interval
+    rate_covers_a_frame(before.declaration, next_delay - delay)
+  }
+}
+
+proof fn rate_covers_a_frame(declaration: Declaration, ticks: Int) {
+  require ticks >= declaration.interval
+  claim demand.rate_of(declaration) * ticks >= declaration.largest_frame() * parts_per_byte
 }

@@ -1,9 +1,13 @@
 // The reserved traffic of one link: who is admitted, and what each tick sends.
 must only panic explicitly
 
+part lemmas/schedule
+
 import ./demand { Demand, Horizon, is_feasible, parts_per_byte }
-import ./lane { Lane }
-import ./terms { Capacity, Declaration, Name, Span, SubscriberId, Tick }
+import ./lane { Lane, sending_pays }
+import ./terms {
+  Capacity, Declaration, Delivery, Frame, Name, Span, SubscriberId, Tick, total_size,
+}
 
 pub type Schedule {
   pub readonly capacity: Capacity,
@@ -101,19 +105,124 @@ pub fn Schedule.remove(edit self, subscriber: SubscriberId) {
   @lanes.retain(lane => lane.subscriber != subscriber)
 }
 
-proof fn fewer_lanes_fit(lanes: [Lane], gone: SubscriberId, capacity: Int, now: Int) {
-  spec rest = lanes.filter(lane => lane.subscriber != gone)
-
-  require is_feasible(worst_cases(lanes), capacity), can_pay(lanes, capacity, now)
-
-  claim is_feasible(worst_cases(rest), capacity) and can_pay(rest, capacity, now)
-
-  prove every horizon: Horizon {
-    demand.total_due(worst_cases(rest), horizon.ticks)
-      <= demand.total_due(worst_cases(lanes), horizon.ticks)
+// Queues a frame on each of a topic's lanes. It has to obey the topic's declaration.
+pub fn Schedule.enqueue(edit self, topic: Str, frame: Frozen<Frame>) {
+  proved require every lane in @lanes { lane.topic != topic or lane.allows(frame.size, @now) }
+  claim @lanes.size == old @lanes.size
+  claim every at, lane in @lanes {
+    if lane.topic == topic {
+      lane.has_queued(frame, @now, (old @lanes)[at])
+    } else {
+      lane == (old @lanes)[at]
+    }
   }
 
-  prove every horizon: Horizon {
-    total_owed(rest, now, horizon.ticks) <= total_owed(lanes, now, horizon.ticks)
+  spec before = @lanes
+  now = @now
+  for at in 0..@lanes.size {
+    invariant @lanes.size == before.size
+    invariant every i, lane in @lanes {
+      if i < at and lane.topic == topic {
+        lane.has_queued(frame, now, before[i])
+      } else {
+        lane == before[i]
+      }
+    }
+
+    invariant every lane in @lanes { lane.is_on_time(now) }
+    invariant worst_cases(@lanes) == worst_cases(before)
+    invariant every horizon: Horizon {
+      total_owed(@lanes, now, horizon.ticks) <= total_owed(before, now, horizon.ticks)
+    }
+
+    if @lanes[at].topic == topic { @lanes[at].enqueue(frame, now) }
   }
+}
+
+// Starts the next tick, and returns what it sends to each lane, earliest deadline first.
+pub fn Schedule.tick(edit self) -> List<Delivery> {
+  proved require @now < 1 << 62
+  claim @now == old @now + 1
+  claim total_size(result) <= @capacity
+  claim total_size(result) == @capacity or every lane in @lanes { lane.queue.size == 0 }
+
+  // A lane's bytes only leave its queue by being delivered to its subscriber, in order.
+  claim is_sent(old @lanes, result, @lanes)
+
+  deliveries = send_earliest_first(edit @lanes, @capacity, proof_only(@now))
+  proof next_tick_can_be_paid(@lanes, @capacity, @now)
+  @now += 1
+  deliveries
+}
+
+pub spec fn is_sent(before: [Lane], deliveries: [Delivery], after: [Lane]) -> Bool {
+  deliveries.size == before.size and after.size == before.size and every at in 0..before.size {
+    after[at].is_remainder_of(before[at])
+      and deliveries[at].subscriber == before[at].subscriber
+      and deliveries[at].bytes + after[at].unsent() == before[at].unsent()
+  }
+}
+
+fn send_earliest_first(
+  edit lanes: List<Lane>,
+  capacity: Capacity,
+  now: ProofOnly<Int>,
+) -> List<Delivery> {
+  proved require can_pay(lanes, capacity, now), every lane in lanes { lane.is_on_time(now) }
+  claim is_sent(old lanes, result, lanes)
+  claim total_size(result) <= capacity
+  claim total_size(result) == capacity or every lane in lanes { lane.queue.size == 0 }
+  claim every lane in lanes { lane.is_on_time(now) }
+  claim every horizon: Horizon { is_keeping_up(lanes, capacity, now, 0, horizon.ticks) }
+
+  var deliveries = lanes.map(lane => Delivery { subscriber: lane.subscriber })
+  var room: Size = capacity
+  while room > 0 and find_earliest(lanes) is some(at) {
+    invariant is_sent(old lanes, deliveries, lanes)
+    invariant total_size(deliveries) + room == capacity
+    invariant every lane in lanes { lane.is_on_time(now) }
+    invariant every horizon: Horizon { is_keeping_up(lanes, capacity, now, room, horizon.ticks) }
+
+    spec before = lanes
+    size = lanes[at].send(room, edit deliveries[at].bytes)
+    prove every horizon: Horizon {
+      is_keeping_up(lanes, capacity, now, room - size, horizon.ticks)
+    } by {
+      sending_keeps_up(before, lanes, at, capacity, now, room, size, horizon.ticks)
+    }
+
+    room -= size
+  }
+
+  deliveries
+}
+
+// Finds the lane whose first message is due soonest. A tie goes to the oldest subscription.
+fn find_earliest(lanes: [Lane]) -> Size? {
+  claim match result {
+    some(at) => at < lanes.size and is_earliest(lanes, at)
+    none => every lane in lanes { lane.queue.size == 0 }
+  }
+
+  var earliest: Size? = none, earliest_due = 0
+  for at, lane in lanes {
+    invariant match earliest {
+      some(best) =>
+        best < at and is_earliest(lanes[..at], best) and earliest_due == lanes[best].queue[0].due
+      none => every i in 0..at { lanes[i].queue.size == 0 }
+    }
+
+    if lane.next_due() is some(due) and (earliest is none or due < earliest_due) {
+      earliest = at
+      earliest_due = due
+    }
+  }
+
+  earliest
+}
+
+spec fn is_earliest(lanes: [Lane], at: Int) -> Bool {
+  0 <= at < lanes.size
+    and lanes[at].queue.size > 0
+    and every lane in lanes { not lane.has_message_due_by(lanes[at].queue[0].due - 1) }
 }

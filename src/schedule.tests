@@ -5,6 +5,46 @@ fn Schedule.try_lane(edit self, id: Int, frame_size: Int, interval: Span, deadli
   @admit(SubscriberId(id), "topic-{id}", declaration, deadline)
 }
 
+fn Schedule.publish(edit self, id: Int, frame_size: Int) {
+  frame = Frame.of(List.filled(frame_size, u8(id))) else panic("not a frame's size")
+  @enqueue("topic-{id}", Frozen.of(frame))
+}
+
+fn Schedule.tick_sizes(edit self) -> List<Int> { @tick().map(delivery => delivery.bytes.size) }
+
+test "an urgent message interrupts a long one, which then resumes" {
+  var schedule = Schedule.new(100)
+  expect schedule.try_lane(1, frame_size: 300, interval: 10, deadline: 10)
+  expect schedule.try_lane(2, frame_size: 70, interval: 10, deadline: 1)
+
+  schedule.publish(1, 300)
+  expect schedule.tick_sizes() == [100, 0]
+  schedule.publish(2, 70)
+  expect schedule.tick_sizes() == [30, 70]
+  expect schedule.tick_sizes() == [100, 0]
+  expect schedule.tick_sizes() == [70, 0]
+  expect schedule.tick_sizes() == [0, 0]
+}
+
+test "a subscriber that takes its bytes and leaves doesn't free room that others still need" {
+  var schedule = Schedule.new(100)
+  expect schedule.try_lane(1, frame_size: 100, interval: 100, deadline: 1)
+  expect schedule.try_lane(2, frame_size: 100, interval: 100, deadline: 3)
+  expect schedule.try_lane(3, frame_size: 97, interval: 100, deadline: 3)
+  for id in 1..=3 {
+    schedule.publish(id, if id == 3 { 97 } else { 100 })
+  }
+
+  expect schedule.tick_sizes() == [100, 0, 0]
+
+  // Lanes 2 and 3 need both of the next two ticks.
+  schedule.remove(SubscriberId(1))
+  expect not schedule.try_lane(4, frame_size: 100, interval: 100, deadline: 1)
+  expect schedule.tick_sizes() == [100, 0]
+  expect schedule.tick_sizes() == [0, 97]
+  expect schedule.try_lane(4, frame_size: 100, interval: 100, deadline: 1)
+}
+
 test "a lane is admitted only beside those already there, and leaving frees its room" {
   var schedule = Schedule.new(100)
   expect schedule.try_lane(1, frame_size: 60, interval: 10, deadline: 1)

@@ -33,6 +33,13 @@ pub type Frame = List<u8> where header_size <= it.size <= max_frame_size
 
 pub type SubscriberId = distinct Int
 
+// The bytes that one tick sends to one subscriber.
+pub data Delivery { subscriber: SubscriberId, bytes: List<u8> = [] }
+
+pub spec fn total_size(deliveries: [Delivery]) -> Int {
+  deliveries.sum(delivery => delivery.bytes.size)
+}
+
 // A publisher's promise: no payload over `largest` bytes, and no two less than `interval` apart.
 pub data Declaration { largest: PayloadSize, interval: Span }
 

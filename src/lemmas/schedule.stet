@@ -1,0 +1,71 @@
+// Why sending the earliest deadline first keeps every promise.
+part of schedule
+
+// Partway through a tick that has `room` left: either what's owed within `ticks` still fits, or
+// nothing that's due by then is waiting, and so the tick could afford to send later messages.
+spec fn is_keeping_up(lanes: [Lane], capacity: Int, now: Int, room: Int, ticks: Int) -> Bool {
+  ticks < 1
+    or total_owed(lanes, now, ticks) <= (capacity * (ticks - 1) + room) * parts_per_byte
+    or every lane in lanes { not lane.has_message_due_by(now + ticks) }
+}
+
+proof fn sending_keeps_up(
+  before: [Lane],
+  after: [Lane],
+  at: Int,
+  capacity: Int,
+  now: Int,
+  room: Int,
+  size: Int,
+  ticks: Int,
+) {
+  require is_earliest(before, at),
+    after.size == before.size,
+    after == before.with_item_at(at, after[at])
+  require after[at].has_sent(size, before[at])
+  require is_keeping_up(before, capacity, now, room, ticks)
+  claim is_keeping_up(after, capacity, now, room - size, ticks)
+
+  sending_pays(before[at], after[at], size, now, ticks)
+  sum_with(before, at, after[at], lane => lane.owed(now, ticks))
+}
+
+proof fn next_tick_can_be_paid(lanes: [Lane], capacity: Int, now: Int) {
+  require is_feasible(worst_cases(lanes), capacity), every lane in lanes { lane.is_on_time(now) }
+  require every horizon: Horizon { is_keeping_up(lanes, capacity, now, 0, horizon.ticks) }
+  claim can_pay(lanes, capacity, now + 1)
+  claim every lane in lanes { lane.is_on_time(now + 1) }
+
+  prove every horizon: Horizon { can_pay_within(lanes, capacity, now + 1, horizon.ticks) } by {
+    prove is_keeping_up(lanes, capacity, now, 0, Horizon { ticks: horizon.ticks + 1 }.ticks)
+    demand.feasible_within(worst_cases(lanes), capacity, horizon.ticks)
+    time_passes(lanes, now, horizon.ticks)
+  }
+
+  prove is_keeping_up(lanes, capacity, now, 0, Horizon { ticks: 1 }.ticks)
+  prove every lane in lanes { not lane.has_message_due_by(now + 1) }
+}
+
+proof fn time_passes(lanes: [Lane], now: Int, ticks: Int) {
+  claim total_owed(lanes, now + 1, ticks) <= total_owed(lanes, now, ticks + 1)
+  claim if every lane in lanes { not lane.has_message_due_by(now + 1 + ticks) } {
+    total_owed(lanes, now + 1, ticks) <= demand.total_due(worst_cases(lanes), ticks)
+  }
+}
+
+proof fn fewer_lanes_fit(lanes: [Lane], gone: SubscriberId, capacity: Int, now: Int) {
+  spec rest = lanes.filter(lane => lane.subscriber != gone)
+
+  require is_feasible(worst_cases(lanes), capacity), can_pay(lanes, capacity, now)
+
+  claim is_feasible(worst_cases(rest), capacity) and can_pay(rest, capacity, now)
+
+  prove every horizon: Horizon {
+    demand.total_due(worst_cases(rest), horizon.ticks)
+      <= demand.total_due(worst_cases(lanes), horizon.ticks)
+  }
+
+  prove every horizon: Horizon {
+    total_owed(rest, now, horizon.ticks) <= total_owed(lanes, now, horizon.ticks)
+  }
+}

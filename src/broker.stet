@@ -1,35 +1,156 @@
 // The state that all connections share. It's edited in place, so a panic here would end the server.
 must only panic explicitly
 
-import ./terms { Declaration, Name, Payload, Tick }
+import tasks
+import ./link { Link, LinkSetting }
+import ./protocol
+import ./terms { Declaration, Delivery, Name, Payload, Span, SubscriberId, Tick }
 import ./topic { Topic, Violation }
 
-pub shared port Hub = Broker { current_tick, tick, declare, publish, remove_publisher }
+// This keeps a tick and an admission check short.
+const max_lanes_per_link = 1000
 
-pub type Broker { now: Tick = 0, topics: Map<Text, Topic> = Map() }
+const output_added = tasks.Notify.new()
 
-pub fn Broker.new() -> Broker { Broker {} }
+pub shared port Hub = Broker {
+  current_tick,
+  tick,
+  declare,
+  publish,
+  remove_publisher,
+  reserve,
+  has_output,
+  take_output,
+  unsubscribe,
+}
+
+// `output` is what the ticks have sent, and the subscriber's own task has yet to write.
+type Subscription { topic: Name, link: Name, output: List<u8> = [] }
+
+pub type Broker {
+  links: Map<Text, Link>,
+  now: Tick = 0,
+  topics: Map<Text, Topic> = Map(),
+  subscriptions: Map<SubscriberId, Subscription> = Map(),
+  subscribers_so_far: Int = 0,
+}
+  claim every _, link in @links { link.reserved.now == @now and is_policed(link, @topics) }
+
+// Whatever a topic accepts also obeys the terms on which its lanes were admitted.
+spec fn is_policed(link: Link, topics: Map<Text, Topic>) -> Bool {
+  every lane in link.reserved.lanes {
+    topics.get(lane.topic) is some(topic)
+      and topic.declaration == lane.declaration
+      and lane.next_allowed <= topic.next_allowed
+  }
+}
+
+pub fn Broker.new(settings: [LinkSetting]) -> Broker {
+  Broker { links: Map.of(settings, setting => (setting.name, Link.new(setting.capacity))) }
+}
 
 pub fn Broker.current_tick(self) -> Tick { @now }
 
-pub fn Broker.tick(edit self) { @now = Tick.of(@now + 1) else panic("the ticks ran out") }
+pub fn Broker.tick(edit self) {
+  next = Tick.of(@now + 1) else panic("the ticks ran out")
+  for _, edit link in @links {
+    for delivery in link.tick() { deliver(edit @subscriptions, delivery) }
+  }
 
-pub type DeclareReply = declared | taken
+  @now = next
+}
 
-// A topic has one publisher at a time, so nobody can use up another's allowance.
+fn deliver(edit subscriptions: Map<SubscriberId, Subscription>, delivery: Delivery) {
+  if delivery.bytes.is_empty() { return }
+  edit subscription = subscriptions.get(delivery.subscriber) else panic("a lane has a subscription")
+  subscription.output.extend(delivery.bytes)
+  output_ready(delivery.subscriber).wake_all()
+}
+
+pub type DeclareReply = declared | taken | mismatch(Declaration)
+
+// A topic has one publisher at a time, so nobody can use up another's allowance. One that outlived
+// its publisher still has subscribers, who were promised its terms.
 pub fn Broker.declare(edit self, name: Name, declaration: Declaration) -> DeclareReply {
-  if @topics.has(name) { return :taken }
-  @topics[name] = Topic.new(declaration)
+  if edit @topics.get(name) is some(topic) {
+    if topic.has_publisher { return :taken }
+    if topic.declaration != declaration { return :mismatch(topic.declaration) }
+    topic.has_publisher = true
+  } else {
+    @topics[name] = Topic.new(declaration)
+  }
+
   :declared
 }
 
 pub type PublishReply = accepted(Tick) | refused(Violation)
 
 pub fn Broker.publish(edit self, name: Str, payload: Payload) -> PublishReply {
+  // A message is accepted just when it obeys its declaration, and one that doesn't changes nothing.
+  claim old @topics.get(name) is some(terms)
+    and (result is :accepted(_))
+      == (payload.size <= terms.declaration.largest and @now >= terms.next_allowed)
+  claim if result is :refused(_) { identical(self, old self) }
+
+  // An accepted message joins each of its topic's lanes, and no others.
+  claim if result is :accepted(_) {
+    spec frame = Frozen.of(protocol.encode_frame((old @topics)[name].next_sequence, @now, payload))
+    every link_name, link in @links {
+      link.reserved.has_queued(name, frame, (old @links)[link_name].reserved)
+    }
+  }
+
   edit topic = @topics.get(name) else panic("a topic lasts as long as its publisher")
   if topic.violation(payload.size, @now) is some(violation) { return :refused(violation) }
+
+  frame = Frozen.of(protocol.encode_frame(topic.next_sequence, @now, payload))
   topic.record_message(@now)
+  for _, edit link in @links { link.enqueue(name, frame) }
   :accepted(@now)
 }
 
-pub fn Broker.remove_publisher(edit self, name: Str) { @topics.swap_remove(name) }
+pub fn Broker.remove_publisher(edit self, name: Str) {
+  if edit @topics.get(name) is some(topic) { topic.has_publisher = false }
+  @forget_if_unused(name)
+}
+
+fn Broker.forget_if_unused(edit self, name: Str) {
+  topic = @topics.get(name) else return
+  if topic.has_publisher or @links.any((_, link) => link.carries(name)) { return }
+  @topics.swap_remove(name)
+}
+
+pub type Refusal = unknown_topic | unknown_link | full | no_room
+pub type SubscribeReply = subscribed(SubscriberId) | refused(Refusal)
+
+pub fn Broker.reserve(edit self, topic: Name, link_name: Name, deadline: Span) -> SubscribeReply {
+  declaration = @topics.get(topic)?.declaration else return :refused(:unknown_topic)
+  edit link = @links.get(link_name) else return :refused(:unknown_link)
+  if link.reserved.lanes.size >= max_lanes_per_link { return :refused(:full) }
+
+  id = SubscriberId(@subscribers_so_far)
+  if not link.reserved.admit(id, topic, declaration, deadline) { return :refused(:no_room) }
+  @subscribers_so_far += 1
+  @subscriptions[id] = Subscription { topic, link: link_name }
+  :subscribed(id)
+}
+
+// This is woken whenever `has_output` becomes true.
+pub fn output_ready(id: SubscriberId) -> tasks.Notify { output_added.derive(Int(id)) }
+
+pub fn Broker.has_output(self, id: SubscriberId) -> Bool {
+  subscription = @subscriptions.get(id) else panic("a subscription lasts as long as its task")
+  not subscription.output.is_empty()
+}
+
+pub fn Broker.take_output(edit self, id: SubscriberId) -> List<u8> {
+  edit subscription = @subscriptions.get(id) else panic("a subscription lasts as long as its task")
+  replace(edit subscription.output, [])
+}
+
+pub fn Broker.unsubscribe(edit self, id: SubscriberId) {
+  subscription = @subscriptions.swap_remove(id) else return
+  edit link = @links.get(subscription.link) else panic("links are never removed")
+  link.remove(id)
+  @forget_if_unused(subscription.topic)
+}

@@ -3,19 +3,23 @@ import net
 import tasks
 import server/listener
 import ./broker { Broker, Hub }
+import ./link { LinkSetting }
 import ./talk
 import ./ticker
 
 // A telemetry broker that accepts a subscription only if it can meet its deadline.
 data Options is cli.Cli {
   listen: net.Address,             // where publishers and subscribers connect
+  link: List<LinkSetting>,         // a link and its capacity in bytes per tick, as in radio=200
   tick: ticker.TickLength = 10ms,  // how long a tick lasts
 }
+  where not link.is_empty(), "give at least one --link",
+    Set.of(link.map(setting => setting.name)).size == link.size, "two links have the same name"
 
 // The exit code is 2 for a bad option, and 1 for any other failure.
 fn main() {
-  Options { listen: address, tick } = cli.read<Options>("lanes")
-  with Hub = Broker.new() {
+  Options { listen: address, link: links, tick } = cli.read<Options>("lanes")
+  with Hub = Broker.new(links) {
     has_listened = listener.serve(
       address.host,
       address.port,

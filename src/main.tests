@@ -6,7 +6,8 @@ with scenarios
 
 // A reply takes about 100 ms to be seen, so with ticks of a second, several commands fit in one.
 fn with_server(scenario: fn()) {
-  scenarios.run(main, settings: ["--listen", "127.0.0.1:8090", "--tick", "1s"], scenario)
+  settings = "--listen 127.0.0.1:8090 --tick 1s --link radio=20 --link cable=1000000"
+  scenarios.run(main, settings: settings.words().list(), scenario)
 }
 
 // Sends text on the named connection, which stays open, and returns the reply.
@@ -16,6 +17,18 @@ fn send(connection: Str, text: Str) -> Text {
 
 fn publish(connection: Str, payload: Str) -> Text {
   send(connection, "publish {payload.size}\n{payload}\n")
+}
+
+fn receive(connection: Str) -> List<u8> { write_bytes(connection, [], 50ms).bytes() }
+
+fn frame(sequence: u32, tick: u32, payload: Str) -> List<u8> {
+  concat([u32(payload.size).be_bytes(), sequence.be_bytes(), tick.be_bytes(), payload])
+}
+
+// Waits for the next tick to begin.
+fn next_tick() {
+  tick = send("timekeeper", "clock\n")
+  while send("timekeeper", "clock\n") == tick {}
 }
 
 test "the clock counts ticks" {
@@ -83,5 +96,72 @@ test "a shutdown doesn't wait for an idle client" {
     send_sigterm()
     expect since.exit_codes() == [0]
     expect checkpoint().at - since.at < 1000
+  })
+}
+
+test "a subscriber gets its own topic's messages, a tick's worth at a time" {
+  with_server(() => {
+    expect send("rig", "declare strain 18 2\n") == "ok\n"
+    expect send("other", "declare heat 18 2\n") == "ok\n"
+    expect send("narrow", "subscribe strain radio 2\n") == "ok\n"
+    expect send("wide", "subscribe strain cable 1\n") == "ok\n"
+
+    next_tick()
+    expect publish("rig", "123456789012345678") == "ok 1\n"
+    expect publish("other", "warm") == "ok 1\n"
+    expect receive("narrow").is_empty()
+
+    whole = frame(sequence: 0, tick: 1, "123456789012345678")
+    next_tick()
+    expect receive("narrow") == whole[..20] and receive("wide") == whole
+    next_tick()
+    expect receive("narrow") == whole[20..] and receive("wide").is_empty()
+  })
+}
+
+test "a subscription needs a known topic and link" {
+  with_server(() => {
+    expect send("a", "subscribe strain radio 2\n") == "refused unknown_topic\n"
+    expect send("rig", "declare strain 8 2\n") == "ok\n"
+    expect send("a", "subscribe strain laser 2\n") == "refused unknown_link\n"
+    expect send("a", "subscribe strain radio 2\n") == "ok\n"
+  })
+}
+
+test "of subscribers that want the last room at once, one gets it, until it leaves" {
+  with_server(() => {
+    expect send("rig", "declare strain 8 1\n") == "ok\n"
+    subscribe = "subscribe strain radio 1\n"
+    replies = simulate(only: [], () => tasks.map_index(3, i => send("desk-{i}", subscribe)))
+    expect replies.sorted() == ["ok\n", "refused no_room\n", "refused no_room\n"]
+
+    close("desk-{replies.find("ok\n") else panic("nobody won")}")
+    wait(100ms)
+    expect send("late", subscribe) == "ok\n"
+  })
+}
+
+test "while a topic has subscribers, reconnecting changes neither its terms nor its allowance" {
+  with_server(() => {
+    expect send("rig", "declare strain 8 100\n") == "ok\n"
+    expect send("desk", "subscribe strain radio 1\n") == "ok\n"
+    expect publish("rig", "a") == "ok 0\n"
+    close("rig")
+    wait(100ms)
+    expect send("rig", "declare strain 8 1\n") == "refused mismatch 8 100\n"
+    expect send("rig", "declare strain 8 100\n") == "ok\n"
+    expect publish("rig", "b") == "refused too_soon 100\n"
+
+    close("rig")
+    close("desk")
+    wait(100ms)
+    expect send("rig", "declare strain 8 1\n") == "ok\n"
+  })
+}
+
+test "the operator has to state each link once, with a capacity" {
+  scenarios.run(main, autostart: false, () => {
+    links = each("", "--link radio", "--link radio=0", "--link radio=1 --link radio=2")
+    expect scenarios.run_command("--listen 127.0.0.1:8090 {links}").exit_code == 2
   })
 }

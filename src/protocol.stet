@@ -1,5 +1,5 @@
-// What clients send. README.md describes each command.
-import ./terms { Declaration, Name, PayloadSize, Span }
+// The commands that clients send, and the frames that subscribers get. README.md describes them.
+import ./terms { Declaration, Frame, Name, Payload, PayloadSize, Span, Tick, header_size }
 
 pub const max_line_size = 256
 
@@ -7,6 +7,7 @@ pub type Command =
   | clock
   | declare(topic: Name, declaration: Declaration)
   | publish(size: PayloadSize)
+  | reserve(topic: Name, link: Name, deadline: Span)
 
 pub fn parse_command(line: [u8]) -> Command? {
   match (try line.utf8()).words().list() {
@@ -20,6 +21,8 @@ pub fn parse_command(line: [u8]) -> Command? {
       :declare(try Name.of(topic), declaration)
     }
     ["publish", size] => :publish(try parse_payload_size(size))
+    ["subscribe", topic, link, deadline] =>
+      :reserve(try Name.of(topic), try Name.of(link), try parse_span(deadline))
     else => none
   }
 }
@@ -27,6 +30,22 @@ pub fn parse_command(line: [u8]) -> Command? {
 fn parse_payload_size(word: Str) -> PayloadSize? { PayloadSize.of(try word.parse_digits(10)) }
 
 fn parse_span(word: Str) -> Span? { Span.of(try word.parse_digits(10)) }
+
+pub fn encode_frame(sequence: u32, accepted_at: Tick, payload: Payload) -> Frame {
+  claim result.size == header_size + payload.size and result[header_size..] == payload
+
+  var frame = List<u8>()
+  frame.put_be32(u32(payload.size))
+  frame.put_be32(sequence)
+  frame.put_be32(u32.wrap(accepted_at))
+  frame.extend(payload)
+  frame
+}
+
+expect encode_frame(7, (1 << 32) + 9, ['h', 'i']) == "\0\0\0\x02\0\0\0\x07\0\0\0\x09hi"
+
+expect parse_command("subscribe strain radio 3") == :reserve("strain", "radio", 3)
+expect parse_command("subscribe strain radio {each("0", "1000001", "soon")}") is none
 
 expect parse_command("declare rig/strain-1 65536 1000000")
   == :declare("rig/strain-1", Declaration { largest: 65_536, interval: 1_000_000 })

@@ -105,17 +105,20 @@ pub fn Schedule.remove(edit self, subscriber: SubscriberId) {
   @lanes.retain(lane => lane.subscriber != subscriber)
 }
 
+pub spec fn Schedule.has_queued(self, topic: Str, frame: Frozen<Frame>, before: Schedule) -> Bool {
+  @lanes.size == before.lanes.size and every at, lane in @lanes {
+    if lane.topic == topic {
+      lane.has_queued(frame, @now, before.lanes[at])
+    } else {
+      lane == before.lanes[at]
+    }
+  }
+}
+
 // Queues a frame on each of a topic's lanes. It has to obey the topic's declaration.
 pub fn Schedule.enqueue(edit self, topic: Str, frame: Frozen<Frame>) {
   proved require every lane in @lanes { lane.topic != topic or lane.allows(frame.size, @now) }
-  claim @lanes.size == old @lanes.size
-  claim every at, lane in @lanes {
-    if lane.topic == topic {
-      lane.has_queued(frame, @now, (old @lanes)[at])
-    } else {
-      lane == (old @lanes)[at]
-    }
-  }
+  claim @has_queued(topic, frame, old self)
 
   spec before = @lanes
   now = @now

@@ -1,10 +1,10 @@
-// Handles one connection: it reads each command and sends the reply.
+// Handles one connection: it answers commands, until one makes it a subscriber's stream of frames.
 import net
 import tasks
 import server/listener { Connection }
-import ./broker { Hub }
+import ./broker { Hub, Refusal }
 import ./protocol
-import ./terms { Declaration, Name, Payload, PayloadSize }
+import ./terms { Declaration, Name, Payload, PayloadSize, SubscriberId }
 
 pub const options: listener.Options = listener.Options {
   files_per_connection: 0,
@@ -15,6 +15,8 @@ pub const options: listener.Options = listener.Options {
 
 // However its connection ends, a publisher gives up its topic.
 unique type Publisher { topic: Name } cleanup Hub.remove_publisher(topic)
+
+unique type Subscriber { id: SubscriberId } cleanup Hub.unsubscribe(id)
 
 pub fn handle_connection(edit connection: Connection, tick_length: Duration) {
   var publisher: Publisher? = none
@@ -35,6 +37,13 @@ pub fn handle_connection(edit connection: Connection, tick_length: Duration) {
         payload = read_payload(edit connection, size)
         connection.send(publish(topic, payload))
       }
+      :reserve(topic, link, deadline) => {
+        if publisher is not none { return connection.send("bad\n") }
+        match Hub.reserve(topic, link, deadline) {
+          :subscribed(id) => return stream(edit connection, Subscriber { id })
+          :refused(refusal) => connection.send("refused {describe(refusal)}\n")
+        }
+      }
     }
   }
 }
@@ -50,6 +59,7 @@ fn declare(edit connection: Connection, topic: Name, declaration: Declaration) -
       return publisher
     }
     :taken => connection.send("refused taken\n")
+    :mismatch(kept) => connection.send("refused mismatch {kept.largest} {kept.interval}\n")
   }
 
   none
@@ -67,6 +77,35 @@ fn publish(topic: Str, payload: Payload) -> Text {
     :accepted(tick) => "ok {tick}\n"
     :refused(:too_large) => "refused too_large\n"
     :refused(:too_soon(allowed_at)) => "refused too_soon {allowed_at}\n"
+  }
+}
+
+fn describe(refusal: Refusal) -> Text {
+  match refusal {
+    :unknown_topic => "unknown_topic"
+    :unknown_link => "unknown_link"
+    :full => "full"
+    :no_room => "no_room"
+  }
+}
+
+// After the `ok`, nothing is written but what the ticks send. A subscriber leaves by closing its
+// connection, or by sending anything at all.
+fn stream(edit connection: Connection, take subscriber: Subscriber) {
+  id = subscriber.id
+  connection.send("ok\n")
+  loop {
+    connection.mark_idle()
+    event = connection.wait_for_input_or(
+      broker.output_ready(id),
+      forever,
+      () => Hub.has_output(id),
+    ) catch :full {
+      fail listener.EndReason.aborted
+    }  // A goodbye would pass for part of a frame.
+
+    if event is :input { return }
+    connection.send(Hub.take_output(subscriber.id))
   }
 }
 

@@ -2,6 +2,8 @@
 must only panic explicitly
 
 import tasks
+import ./demand
+import ./lane { Lane }
 import ./link { Link, LinkSetting }
 import ./protocol
 import ./terms { Declaration, Delivery, Name, Payload, Span, SubscriberId, Tick }
@@ -120,16 +122,38 @@ fn Broker.forget_if_unused(edit self, name: Str) {
   @topics.swap_remove(name)
 }
 
-pub type Refusal = unknown_topic | unknown_link | full | no_room
+pub type Refusal = unknown_topic | unknown_link | full | no_room | too_tight(offer: Span)
 pub type SubscribeReply = subscribed(SubscriberId) | refused(Refusal)
 
+spec fn Broker.can_promise(self, topic_name: Str, link_name: Str, deadline: Span) -> Bool {
+  @topics.get(topic_name) is some(topic)
+    and @links.get(link_name) is some(link)
+    and link.reserved.lanes.size < max_lanes_per_link
+    and link.reserved.has_room_for(demand.worst_case(topic.declaration, deadline))
+}
+
 pub fn Broker.reserve(edit self, topic: Name, link_name: Name, deadline: Span) -> SubscribeReply {
+  claim match result {
+    :subscribed(id) => @links[link_name].reserved.lanes
+      == (old @links)[link_name].reserved.lanes
+        + [Lane.new(id, topic, @topics[topic].declaration, deadline)]
+    :refused(:too_tight(offer)) => offer > deadline
+      and every other: Span { @can_promise(topic, link_name, other) == (other >= offer) }
+    :refused(_) => every other: Span { not @can_promise(topic, link_name, other) }
+  }
+
+  claim (result is :subscribed(_)) == (old self).can_promise(topic, link_name, deadline)
+
   declaration = @topics.get(topic)?.declaration else return :refused(:unknown_topic)
   edit link = @links.get(link_name) else return :refused(:unknown_link)
   if link.reserved.lanes.size >= max_lanes_per_link { return :refused(:full) }
 
   id = SubscriberId(@subscribers_so_far)
-  if not link.reserved.admit(id, topic, declaration, deadline) { return :refused(:no_room) }
+  if not link.reserved.admit(id, topic, declaration, deadline) {
+    offer = link.reserved.tightest_deadline(declaration) else return :refused(:no_room)
+    return :refused(:too_tight(offer))
+  }
+
   @subscribers_so_far += 1
   @subscriptions[id] = Subscription { topic, link: link_name }
   :subscribed(id)

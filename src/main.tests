@@ -165,3 +165,18 @@ test "the operator has to state each link once, with a capacity" {
     expect scenarios.run_command("--listen 127.0.0.1:8090 {links}").exit_code == 2
   })
 }
+
+test "a refused subscriber is offered the tightest deadline that fits, if there is one" {
+  with_server(() => {
+    expect send("rig", "declare strain 48 10\n") == "ok\n"
+    expect send("a", "subscribe strain radio 1\n") == "refused too_tight 3\n"
+    expect send("a", "subscribe strain radio 3\n") == "ok\n"
+    expect send("b", "subscribe strain radio 3\n") == "refused too_tight 8\n"
+    expect send("b", "subscribe strain radio 7\n") == "refused too_tight 8\n"
+    expect send("b", "subscribe strain radio 8\n") == "ok\n"
+    expect send("c", "subscribe strain radio 1000000\n") == "ok\n"
+
+    // Each takes 6 bytes a tick in the long run, and the link has 20.
+    expect send("d", "subscribe strain radio 1\n") == "refused no_room\n"
+  })
+}

@@ -6,7 +6,7 @@ part lemmas/schedule
 import ./demand { Demand, Horizon, is_feasible, parts_per_byte }
 import ./lane { Lane, sending_pays }
 import ./terms {
-  Capacity, Declaration, Delivery, Frame, Name, Span, SubscriberId, Tick, total_size,
+  Capacity, Declaration, Delivery, Frame, Name, Span, SubscriberId, Tick, max_span, total_size,
 }
 
 pub type Schedule {
@@ -96,6 +96,43 @@ pub fn Schedule.admit(
   if not @admits(declaration, deadline) { return false }
   @lanes.push(Lane.new(subscriber, topic, declaration, deadline))
   true
+}
+
+// The shortest deadline that would be accepted for a topic, if any would.
+pub fn Schedule.tightest_deadline(self, declaration: Declaration) -> Span? {
+  claim every deadline: Span {
+    @has_room_for(demand.worst_case(declaration, deadline))
+      == (result is some(tightest) and deadline >= tightest)
+  }
+
+  var low: Span = 1, high: Span = max_span
+  if not @admits(declaration, high) {
+    prove every deadline: Span { not @has_room_for(demand.worst_case(declaration, deadline)) } by {
+      looser_is_easier(self, declaration, deadline, high)
+    }
+
+    return none
+  }
+
+  while low < high {
+    invariant low <= high and @has_room_for(demand.worst_case(declaration, high))
+    invariant low == 1 or not @has_room_for(demand.worst_case(declaration, low - 1))
+
+    middle = (low + high) / 2
+    if @admits(declaration, middle) { high = middle } else { low = middle + 1 }
+  }
+
+  prove every deadline: Span {
+    @has_room_for(demand.worst_case(declaration, deadline)) == (deadline >= high)
+  } by {
+    if deadline >= high {
+      looser_is_easier(self, declaration, high, deadline)
+    } else {
+      looser_is_easier(self, declaration, deadline, high - 1)
+    }
+  }
+
+  high
 }
 
 pub fn Schedule.remove(edit self, subscriber: SubscriberId) {

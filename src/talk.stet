@@ -86,6 +86,7 @@ fn describe(refusal: Refusal) -> Text {
     :unknown_link => "unknown_link"
     :full => "full"
     :no_room => "no_room"
+    :too_tight(offer) => "too_tight {offer}"
   }
 }
 

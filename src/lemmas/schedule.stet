@@ -69,3 +69,16 @@ proof fn fewer_lanes_fit(lanes: [Lane], gone: SubscriberId, capacity: Int, now: 
     total_owed(rest, now, horizon.ticks) <= total_owed(lanes, now, horizon.ticks)
   }
 }
+
+proof fn looser_is_easier(schedule: Schedule, declaration: Declaration, tight: Span, loose: Span) {
+  spec harder = demand.worst_case(declaration, tight)
+  spec easier = demand.worst_case(declaration, loose)
+
+  require tight <= loose
+
+  claim if schedule.has_room_for(harder) { schedule.has_room_for(easier) }
+
+  prove every horizon: Horizon {
+    easier.parts_due(horizon.ticks) <= harder.parts_due(horizon.ticks)
+  }
+}

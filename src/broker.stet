@@ -9,8 +9,10 @@ import ./protocol
 import ./terms { Declaration, Delivery, Name, Payload, Span, SubscriberId, Tick }
 import ./topic { Topic, Violation }
 
-// This keeps a tick and an admission check short.
+// These keep a tick and an admission check short. They're separate so that unreserved subscribers
+// can't crowd out reserved ones.
 const max_lanes_per_link = 1000
+const max_feeds_per_link = 1000
 
 const output_added = tasks.Notify.new()
 
@@ -21,6 +23,7 @@ pub shared port Hub = Broker {
   publish,
   remove_publisher,
   reserve,
+  subscribe_unreserved,
   has_output,
   take_output,
   unsubscribe,
@@ -64,7 +67,8 @@ pub fn Broker.tick(edit self) {
 
 fn deliver(edit subscriptions: Map<SubscriberId, Subscription>, delivery: Delivery) {
   if delivery.bytes.is_empty() { return }
-  edit subscription = subscriptions.get(delivery.subscriber) else panic("a lane has a subscription")
+  edit subscription =
+    subscriptions.get(delivery.subscriber) else panic("a link only sends to subscribers")
   subscription.output.extend(delivery.bytes)
   output_ready(delivery.subscriber).wake_all()
 }
@@ -154,9 +158,24 @@ pub fn Broker.reserve(edit self, topic: Name, link_name: Name, deadline: Span) -
     return :refused(:too_tight(offer))
   }
 
-  @subscribers_so_far += 1
-  @subscriptions[id] = Subscription { topic, link: link_name }
+  @add_subscription(id, topic, link_name)
   :subscribed(id)
+}
+
+pub fn Broker.subscribe_unreserved(edit self, topic: Name, link_name: Name) -> SubscribeReply {
+  if not @topics.has(topic) { return :refused(:unknown_topic) }
+  edit link = @links.get(link_name) else return :refused(:unknown_link)
+  if link.unreserved.feeds.size >= max_feeds_per_link { return :refused(:full) }
+
+  id = SubscriberId(@subscribers_so_far)
+  link.unreserved.add(id, topic)
+  @add_subscription(id, topic, link_name)
+  :subscribed(id)
+}
+
+fn Broker.add_subscription(edit self, id: SubscriberId, topic: Name, link: Name) {
+  @subscriptions[id] = Subscription { topic, link }
+  @subscribers_so_far += 1
 }
 
 // This is woken whenever `has_output` becomes true.

@@ -1,16 +1,23 @@
 // A link that subscribers share, as the operator stated it.
 must only panic explicitly
 
-import ./schedule { Schedule }
+import ./schedule { Schedule, is_sent }
 import ./terms { Capacity, Delivery, Frame, Name, SubscriberId, total_size }
+import ./unreserved { Unreserved, backlog }
 
-pub data Link { reserved: Schedule }
+pub data Link { reserved: Schedule, unreserved: Unreserved = Unreserved.new() }
 
 pub fn Link.new(capacity: Capacity) -> Link { Link { reserved: Schedule.new(capacity) } }
 
-pub fn Link.carries(self, topic: Str) -> Bool { @reserved.lanes.any(lane => lane.topic == topic) }
+pub fn Link.carries(self, topic: Str) -> Bool {
+  @reserved.lanes.any(lane => lane.topic == topic)
+    or @unreserved.feeds.any(feed => feed.topic == topic)
+}
 
-pub fn Link.remove(edit self, subscriber: SubscriberId) { @reserved.remove(subscriber) }
+pub fn Link.remove(edit self, subscriber: SubscriberId) {
+  @reserved.remove(subscriber)
+  @unreserved.remove(subscriber)
+}
 
 pub fn Link.enqueue(edit self, topic: Str, frame: Frozen<Frame>) {
   proved require every lane in @reserved.lanes {
@@ -18,14 +25,26 @@ pub fn Link.enqueue(edit self, topic: Str, frame: Frozen<Frame>) {
   }
 
   @reserved.enqueue(topic, frame)
+  @unreserved.enqueue(topic, frame.value)
 }
 
 // Starts the next tick, and returns all that it sends.
 pub fn Link.tick(edit self) -> List<Delivery> {
   proved require @reserved.now < 1 << 62
+  spec lanes = old @reserved.lanes
   claim total_size(result) <= @reserved.capacity
 
-  @reserved.tick()
+  // Reserved traffic goes first, and unreserved traffic gets all the room that it leaves.
+  claim result.size >= lanes.size and is_sent(lanes, result[..lanes.size], @reserved.lanes)
+  claim total_size(result[..lanes.size]) == @reserved.capacity
+    or every lane in @reserved.lanes { lane.queue.size == 0 }
+  claim total_size(result)
+    == min(@reserved.capacity, total_size(result[..lanes.size]) + backlog(old @unreserved.feeds))
+
+  var deliveries = @reserved.tick()
+  spare = @reserved.capacity - deliveries.sum(delivery => delivery.bytes.size)
+  deliveries.append(@unreserved.send(spare))
+  deliveries
 }
 
 // What the operator writes as NAME=CAPACITY.

@@ -121,10 +121,11 @@ test "a subscriber gets its own topic's messages, a tick's worth at a time" {
 
 test "a subscription needs a known topic and link" {
   with_server(() => {
-    expect send("a", "subscribe strain radio 2\n") == "refused unknown_topic\n"
+    deadline = each("2", "")
+    expect send("a", "subscribe strain radio {deadline}\n") == "refused unknown_topic\n"
     expect send("rig", "declare strain 8 2\n") == "ok\n"
-    expect send("a", "subscribe strain laser 2\n") == "refused unknown_link\n"
-    expect send("a", "subscribe strain radio 2\n") == "ok\n"
+    expect send("a", "subscribe strain laser {deadline}\n") == "refused unknown_link\n"
+    expect send("a", "subscribe strain radio {deadline}\n") == "ok\n"
   })
 }
 
@@ -178,5 +179,26 @@ test "a refused subscriber is offered the tightest deadline that fits, if there 
 
     // Each takes 6 bytes a tick in the long run, and the link has 20.
     expect send("d", "subscribe strain radio 1\n") == "refused no_room\n"
+  })
+}
+
+test "a bulky log fills the room that an urgent measurement leaves, even if the log came first" {
+  with_server(() => {
+    expect send("rig", "declare strain 3 1\n") == "ok\n"
+    expect send("logger", "declare log 1000 1\n") == "ok\n"
+    expect send("archive", "subscribe log radio\n") == "ok\n"
+    expect send("desk", "subscribe strain radio 1\n") == "ok\n"
+
+    next_tick()
+    expect publish("logger", "all is well so far") == "ok 1\n"
+    expect publish("rig", "123") == "ok 1\n"
+
+    log = frame(sequence: 0, tick: 1, "all is well so far")
+    next_tick()
+    expect receive("desk") == frame(sequence: 0, tick: 1, "123") and receive("archive") == log[..5]
+    next_tick()
+    expect receive("archive") == log[5..25]
+    next_tick()
+    expect receive("archive") == log[25..]
   })
 }

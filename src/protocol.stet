@@ -7,7 +7,7 @@ pub type Command =
   | clock
   | declare(topic: Name, declaration: Declaration)
   | publish(size: PayloadSize)
-  | reserve(topic: Name, link: Name, deadline: Span)
+  | subscribe(topic: Name, link: Name, deadline: Span?)
 
 pub fn parse_command(line: [u8]) -> Command? {
   match (try line.utf8()).words().list() {
@@ -21,8 +21,9 @@ pub fn parse_command(line: [u8]) -> Command? {
       :declare(try Name.of(topic), declaration)
     }
     ["publish", size] => :publish(try parse_payload_size(size))
+    ["subscribe", topic, link] => :subscribe(try Name.of(topic), try Name.of(link), none)
     ["subscribe", topic, link, deadline] =>
-      :reserve(try Name.of(topic), try Name.of(link), try parse_span(deadline))
+      :subscribe(try Name.of(topic), try Name.of(link), try parse_span(deadline))
     else => none
   }
 }
@@ -44,7 +45,8 @@ pub fn encode_frame(sequence: u32, accepted_at: Tick, payload: Payload) -> Frame
 
 expect encode_frame(7, (1 << 32) + 9, ['h', 'i']) == "\0\0\0\x02\0\0\0\x07\0\0\0\x09hi"
 
-expect parse_command("subscribe strain radio 3") == :reserve("strain", "radio", 3)
+expect parse_command("subscribe strain radio") == :subscribe("strain", "radio", none)
+expect parse_command("subscribe strain radio 3") == :subscribe("strain", "radio", 3)
 expect parse_command("subscribe strain radio {each("0", "1000001", "soon")}") is none
 
 expect parse_command("declare rig/strain-1 65536 1000000")

@@ -37,9 +37,14 @@ pub fn handle_connection(edit connection: Connection, tick_length: Duration) {
         payload = read_payload(edit connection, size)
         connection.send(publish(topic, payload))
       }
-      :reserve(topic, link, deadline) => {
+      :subscribe(topic, link, deadline) => {
         if publisher is not none { return connection.send("bad\n") }
-        match Hub.reserve(topic, link, deadline) {
+        reply = match deadline {
+          some(ticks) => Hub.reserve(topic, link, ticks)
+          none => Hub.subscribe_unreserved(topic, link)
+        }
+
+        match reply {
           :subscribed(id) => return stream(edit connection, Subscriber { id })
           :refused(refusal) => connection.send("refused {describe(refusal)}\n")
         }

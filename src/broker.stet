@@ -6,13 +6,16 @@ import ./demand
 import ./lane { Lane }
 import ./link { Link, LinkSetting }
 import ./protocol
-import ./terms { Declaration, Delivery, Name, Payload, Span, SubscriberId, Tick }
+import ./terms { Declaration, Name, Payload, Span, SubscriberId, Tick }
 import ./topic { Topic, Violation }
 
 // These keep a tick and an admission check short. They're separate so that unreserved subscribers
 // can't crowd out reserved ones.
 const max_lanes_per_link = 1000
 const max_feeds_per_link = 1000
+
+// A subscriber that leaves more than this unread, beyond what TCP holds, is cut off.
+const max_unwritten = 256 << 10
 
 const output_added = tasks.Notify.new()
 
@@ -29,8 +32,12 @@ pub shared port Hub = Broker {
   unsubscribe,
 }
 
-// `output` is what the ticks have sent, and the subscriber's own task has yet to write.
-type Subscription { topic: Name, link: Name, output: List<u8> = [] }
+// What the ticks have sent to a subscriber, and its own task has yet to write. A tick never waits
+// for a socket, so a subscriber that stops reading delays nobody else.
+pub data Output { bytes: List<u8> = [], state: StreamState = :open }
+pub type StreamState = open | cut_off
+
+type Subscription { topic: Name, link: Name, output: Output = Output {} }
 
 pub type Broker {
   links: Map<Text, Link>,
@@ -58,19 +65,37 @@ pub fn Broker.current_tick(self) -> Tick { @now }
 
 pub fn Broker.tick(edit self) {
   next = Tick.of(@now + 1) else panic("the ticks ran out")
-  for _, edit link in @links {
-    for delivery in link.tick() { deliver(edit @subscriptions, delivery) }
-  }
-
+  for _, edit link in @links { run_tick(edit link, edit @subscriptions) }
   @now = next
 }
 
-fn deliver(edit subscriptions: Map<SubscriberId, Subscription>, delivery: Delivery) {
-  if delivery.bytes.is_empty() { return }
-  edit subscription =
-    subscriptions.get(delivery.subscriber) else panic("a link only sends to subscribers")
-  subscription.output.extend(delivery.bytes)
-  output_ready(delivery.subscriber).wake_all()
+fn run_tick(edit link: Link, edit subscriptions: Map<SubscriberId, Subscription>) {
+  proved require link.reserved.now < 1 << 62
+  claim link.reserved.now == old link.reserved.now + 1
+  claim has_no_new_lanes(link, old link)
+
+  for delivery in link.tick() {
+    invariant link.reserved.now == old link.reserved.now + 1
+    invariant has_no_new_lanes(link, old link)
+
+    if delivery.bytes.is_empty() { continue }
+    id = delivery.subscriber
+    edit subscription = subscriptions.get(id) else panic("a link only sends to subscribers")
+    if subscription.output.bytes.size > max_unwritten {
+      subscription.output = Output { state: :cut_off }
+      link.remove(id)
+    } else {
+      subscription.output.bytes.extend(delivery.bytes)
+    }
+
+    output_ready(id).wake_all()
+  }
+}
+
+spec fn has_no_new_lanes(link: Link, before: Link) -> Bool {
+  every lane in link.reserved.lanes {
+    any earlier in before.reserved.lanes { lane.is_remainder_of(earlier) }
+  }
 }
 
 pub type DeclareReply = declared | taken | mismatch(Declaration)
@@ -183,12 +208,12 @@ pub fn output_ready(id: SubscriberId) -> tasks.Notify { output_added.derive(Int(
 
 pub fn Broker.has_output(self, id: SubscriberId) -> Bool {
   subscription = @subscriptions.get(id) else panic("a subscription lasts as long as its task")
-  not subscription.output.is_empty()
+  not subscription.output.bytes.is_empty() or subscription.output.state is not :open
 }
 
-pub fn Broker.take_output(edit self, id: SubscriberId) -> List<u8> {
+pub fn Broker.take_output(edit self, id: SubscriberId) -> Output {
   edit subscription = @subscriptions.get(id) else panic("a subscription lasts as long as its task")
-  replace(edit subscription.output, [])
+  Output { bytes: replace(edit subscription.output.bytes, []), state: subscription.output.state }
 }
 
 pub fn Broker.unsubscribe(edit self, id: SubscriberId) {

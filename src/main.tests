@@ -1,6 +1,6 @@
 // These tests run the real main on a simulated network and clock.
 import tasks
-import server/scenarios { checkpoint, close, send_sigterm, wait, write_bytes }
+import server/scenarios { checkpoint, close, send_sigterm, wait, write_bytes, write_bytes_until }
 
 with scenarios
 
@@ -200,5 +200,31 @@ test "a bulky log fills the room that an urgent measurement leaves, even if the 
     expect receive("archive") == log[5..25]
     next_tick()
     expect receive("archive") == log[25..]
+  })
+}
+
+test "a subscriber that stops reading delays nobody, and loses its reservation" {
+  with_server(() => {
+    expect send("camera", "declare video 60000 1\n") == "ok\n"
+    expect send("stalled", "subscribe video cable 1\n") == "ok\n"
+    expect send("desk", "subscribe video cable 1\n") == "ok\n"
+
+    picture = "x".repeat(60_000)
+    for tick in 1..=10 {
+      next_tick()
+      if tick > 1 {
+        expect receive("desk") == frame(u32(tick - 2), u32(tick - 1), picture)
+      }
+
+      expect publish("camera", picture) == "ok {tick}\n"
+    }
+
+    // The link has room for 16 of these, and only the desk still holds one.
+    for i in 0..15 {
+      expect send("extra-{i}", "subscribe video cable 1\n") == "ok\n"
+    }
+
+    expect send("extra-15", "subscribe video cable 1\n") == "refused no_room\n"
+    expect write_bytes_until("stalled", [], 5s, _ => false).is_closed()
   })
 }

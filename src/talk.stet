@@ -1,6 +1,7 @@
 // Handles one connection: it answers commands, until one makes it a subscriber's stream of frames.
 import net
 import tasks
+import server/config
 import server/listener { Connection }
 import ./broker { Hub, Refusal }
 import ./protocol
@@ -78,6 +79,7 @@ fn read_payload(edit connection: Connection, size: PayloadSize) -> Payload {
 }
 
 fn publish(topic: Str, payload: Payload) -> Text {
+  if not config.has_memory_for_growth() { return "refused full\n" }
   match Hub.publish(topic, payload) {
     :accepted(tick) => "ok {tick}\n"
     :refused(:too_large) => "refused too_large\n"
@@ -111,7 +113,9 @@ fn stream(edit connection: Connection, take subscriber: Subscriber) {
     }  // A goodbye would pass for part of a frame.
 
     if event is :input { return }
-    connection.send(Hub.take_output(subscriber.id))
+    output = Hub.take_output(subscriber.id)
+    if output.state is :cut_off { fail listener.EndReason.aborted }
+    connection.send(output.bytes)
   }
 }
 

@@ -30,12 +30,13 @@ pub shared port Hub = Broker {
   has_output,
   take_output,
   unsubscribe,
+  finish_idle_streams,
 }
 
 // What the ticks have sent to a subscriber, and its own task has yet to write. A tick never waits
 // for a socket, so a subscriber that stops reading delays nobody else.
 pub data Output { bytes: List<u8> = [], state: StreamState = :open }
-pub type StreamState = open | cut_off
+pub type StreamState = open | finished | cut_off
 
 type Subscription { topic: Name, link: Name, output: Output = Output {} }
 
@@ -214,6 +215,17 @@ pub fn Broker.has_output(self, id: SubscriberId) -> Bool {
 pub fn Broker.take_output(edit self, id: SubscriberId) -> Output {
   edit subscription = @subscriptions.get(id) else panic("a subscription lasts as long as its task")
   Output { bytes: replace(edit subscription.output.bytes, []), state: subscription.output.state }
+}
+
+// For a shutdown: ends the stream of each subscriber that has nothing left to be sent.
+pub fn Broker.finish_idle_streams(edit self) {
+  for _, link in @links {
+    for id in link.idle_subscribers() {
+      edit subscription = @subscriptions.get(id) else panic("a link only has current subscribers")
+      subscription.output.state = :finished
+      output_ready(id).wake_all()
+    }
+  }
 }
 
 pub fn Broker.unsubscribe(edit self, id: SubscriberId) {

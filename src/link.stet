@@ -14,6 +14,19 @@ pub fn Link.carries(self, topic: Str) -> Bool {
     or @unreserved.feeds.any(feed => feed.topic == topic)
 }
 
+pub fn Link.idle_subscribers(self) -> List<SubscriberId> {
+  var idle = List<SubscriberId>()
+  for lane in @reserved.lanes {
+    if lane.queue.is_empty() { idle.push(lane.subscriber) }
+  }
+
+  for feed in @unreserved.feeds {
+    if feed.unsent.is_empty() { idle.push(feed.subscriber) }
+  }
+
+  idle
+}
+
 pub fn Link.remove(edit self, subscriber: SubscriberId) {
   @reserved.remove(subscriber)
   @unreserved.remove(subscriber)

@@ -228,3 +228,19 @@ test "a subscriber that stops reading delays nobody, and loses its reservation" 
     expect write_bytes_until("stalled", [], 5s, _ => false).is_closed()
   })
 }
+
+test "a subscriber may wait in silence, and a shutdown first sends it what was accepted" {
+  with_server(() => {
+    expect send("rig", "declare strain 18 2\n") == "ok\n"
+    expect send("desk", "subscribe strain radio {each("2", "")}\n") == "ok\n"
+    wait(2m)
+    next_tick()
+    expect publish("rig", "123456789012345678") == "ok 121\n"
+
+    since = checkpoint()
+    send_sigterm()
+    rest = write_bytes_until("desk", [], 5s, _ => false)
+    expect rest.bytes() == frame(sequence: 0, tick: 121, "123456789012345678") and rest.is_closed()
+    expect since.exit_codes() == [0]
+  })
+}

@@ -102,8 +102,10 @@ fn describe(refusal: Refusal) -> Text {
 fn stream(edit connection: Connection, take subscriber: Subscriber) {
   id = subscriber.id
   connection.send("ok\n")
+
+  // The connection is never marked idle, so that a shutdown waits for the messages already
+  // accepted.
   loop {
-    connection.mark_idle()
     event = connection.wait_for_input_or(
       broker.output_ready(id),
       forever,
@@ -114,8 +116,11 @@ fn stream(edit connection: Connection, take subscriber: Subscriber) {
 
     if event is :input { return }
     output = Hub.take_output(subscriber.id)
-    if output.state is :cut_off { fail listener.EndReason.aborted }
-    connection.send(output.bytes)
+    match output.state {
+      :open => connection.send(output.bytes)
+      :finished => return connection.send(output.bytes)
+      :cut_off => fail listener.EndReason.aborted
+    }
   }
 }
 

@@ -1,5 +1,6 @@
 // Drives the broker's ticks from the machine's clock.
 import tasks
+import server/listener
 import ./broker { Hub }
 
 pub type TickLength = Duration where 1ms <= it <= 1m, "must be from 1ms to 1m"
@@ -8,6 +9,7 @@ pub fn run(length: TickLength) {
   var start = Clock.monotonic() + length
   while tasks.sleep(start - Clock.monotonic()) is :woke {
     Hub.tick()
+    if listener.is_draining() { Hub.finish_idle_streams() }
     start += time_to_next_start(length, Clock.monotonic() - start)
   }
 }

@@ -1,0 +1,169 @@
+// Runs a busy rig against the broker, and judges it only by the replies and bytes that come out.
+import random { Rng }
+import ./terms { PayloadSize }
+
+const link_names: List<Name> = ["radio", "cable"]
+const topic_names: List<Name> = ["strain", "heat", "pressure", "vibration", "log"]
+
+data Sensor {
+  name: Name,
+  largest: PayloadSize,
+  interval: Span,
+  last_sent: Int? = none,
+  count: u32 = 0,
+}
+
+// Once `tick` has been sent, the subscriber must have had `size` bytes in all.
+data Promise { tick: Int, size: Int }
+
+data Desk {
+  id: SubscriberId,
+  topic: Name,
+  link: Name,
+  deadline: Span?,
+  expected: List<u8> = [],
+  received: Size = 0,
+  promises: List<Promise> = [],
+}
+
+type Rig {
+  broker: Broker,
+  links: List<LinkSetting>,
+  sensors: List<Sensor>,
+  rng: Rng,
+  desks: List<Desk> = [],
+  now: Int = 0,
+}
+
+fn Rig.new(seed: u64) -> Rig {
+  var rng = random.new(seed)
+  links = link_names.map(name => LinkSetting { name, capacity: 5 + rng.below(60) })
+  sensors =
+    topic_names.map(name => Sensor { name, largest: rng.below(90), interval: 1 + rng.below(30) })
+
+  var broker = Broker.new(links)
+  for sensor in sensors {
+    _ = broker.declare(sensor.name, Declaration {
+      largest: sensor.largest,
+      interval: sensor.interval,
+    })
+  }
+
+  Rig { broker, links, sensors, rng }
+}
+
+// Reserved subscribers take the tightest deadline on offer, which keeps the links close to full.
+fn Rig.join(edit self) {
+  topic = topic_names[@rng.below(topic_names.size)]
+  link = link_names[@rng.below(link_names.size)]
+  var deadline: Span? = none
+  var reply = if @rng.below(6) == 0 {
+    @broker.subscribe_unreserved(topic, link)
+  } else {
+    wish: Span = 1 + @rng.below(5)
+    deadline = wish
+    @broker.reserve(topic, link, wish)
+  }
+
+  if reply is :refused(:too_tight(offer)) {
+    // An offer stays good while messages flow, so long as nobody else is admitted.
+    for _ in 0..@rng.below(3) { @step() }
+    deadline = offer
+    reply = @broker.reserve(topic, link, offer)
+    expect reply is :subscribed(_)
+  }
+
+  if reply is :subscribed(id) { @desks.push(Desk { id, topic, link, deadline }) }
+}
+
+// The most harmful time to leave is just after being served ahead of the others.
+fn Rig.leave(edit self) {
+  if @desks.is_empty() { return }
+  served = @desks.find_last_where(desk => desk.received > 0 and desk.promises.is_empty())
+  at = if served is some(index) and @rng.below(4) > 0 { index } else { @rng.below(@desks.size) }
+  @broker.unsubscribe(@desks.remove(at).id)
+}
+
+// Sensors try far more often than they declared, and sometimes with too much.
+fn Rig.publish(edit self, at: Size) {
+  edit sensor = @sensors[at]
+  size = if @rng.below(4) == 0 { @rng.below(sensor.largest + 3) } else { sensor.largest }
+  payload = List.filled_by(size, _ => u8(@rng.below(256)))
+  is_rested = if sensor.last_sent is some(last) { @now - last >= sensor.interval } else { true }
+  reply = @broker.publish(sensor.name, payload)
+  if size > sensor.largest or not is_rested {
+    expect reply is :refused(_)
+    return
+  }
+
+  expect reply == :accepted(@now)
+  frame = concat([u32(size).be_bytes(), sensor.count.be_bytes(), u32(@now).be_bytes(), payload])
+  sensor.last_sent = @now
+  sensor.count += 1
+  for edit desk in @desks {
+    if desk.topic != sensor.name { continue }
+    desk.expected.extend(frame)
+    if desk.deadline is some(ticks) {
+      desk.promises.push(Promise { tick: @now + ticks, size: desk.expected.size })
+    }
+  }
+}
+
+fn Rig.tick(edit self) {
+  @broker.tick()
+  @now += 1
+  for link in @links {
+    var waiting = 0, sent = 0, sent_unreserved = 0, is_reserved_waiting = false
+    for edit desk in @desks {
+      if desk.link != link.name { continue }
+      bytes = @broker.take_output(desk.id).bytes
+      expect desk.expected[desk.received..].starts_with(bytes)
+
+      waiting += desk.expected.size - desk.received
+      sent += bytes.size
+      desk.received += bytes.size
+      desk.promises.retain(promise => promise.size > desk.received)
+      expect desk.promises.all(promise => promise.tick > @now)
+
+      if desk.deadline is none { sent_unreserved += bytes.size }
+      if not desk.promises.is_empty() { is_reserved_waiting = true }
+    }
+
+    expect sent == min(waiting, link.capacity)
+    expect sent_unreserved == 0 or not is_reserved_waiting
+  }
+}
+
+fn Rig.step(edit self) {
+  for at in 0..@sensors.size {
+    if @rng.below(4) > 0 { @publish(at) }
+  }
+
+  @tick()
+}
+
+test "while subscribers come and go and publishers overrun, no promise or link is broken" (
+  seed: u64,
+) {
+  var rig = Rig.new(seed)
+  for _ in 0..150 {
+    if rig.rng.below(2) == 0 { rig.leave() }
+    for _ in 0..rig.rng.below(4) { rig.join() }
+    rig.step()
+  }
+}
+
+test "a link's subscribers are limited, and unreserved ones can't crowd out the reserved" {
+  var broker = Broker.new([LinkSetting { name: "cable", capacity: 100 }])
+  _ = broker.declare("strain", Declaration { largest: 0, interval: 1000 })
+  for _ in 0..1000 {
+    expect broker.subscribe_unreserved("strain", "cable") is :subscribed(_)
+  }
+
+  expect broker.subscribe_unreserved("strain", "cable") == :refused(:full)
+  for _ in 0..1000 {
+    expect broker.reserve("strain", "cable", 1000) is :subscribed(_)
+  }
+
+  expect broker.reserve("strain", "cable", 1000) == :refused(:full)
+}

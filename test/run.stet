@@ -1,20 +1,90 @@
-// A short check of the built broker, on real sockets. It runs in an empty folder, with the
-// program's path in PROGRAM and a free port in PORT.
+// Checks the built broker on real sockets and a real clock, at its largest sizes. This runs in an
+// empty folder, with the program's path in PROGRAM and a free port in PORT.
 import exec
 import net
 import settings
 
+const header_size = 12
+const largest = 65_536
+
+fn read_bytes(connection: net.Conn, size: Size) -> List<u8> {
+  var bytes = List<u8>()
+  while bytes.size < size {
+    bytes.extend(connection.next() else panic("the broker hung up"))
+  }
+
+  bytes
+}
+
+fn ask(connection: net.Conn, request: [u8]) -> Text {
+  connection.add(request)
+  var reply = List<u8>()
+  while not reply.ends_with("\n") { reply.extend(read_bytes(connection, 1)) }
+  reply.utf8_lossy().trim()
+}
+
+fn open(port: net.Port, command: Str) -> net.Conn {
+  connection = net.connect("127.0.0.1", port)
+  reply = ask(connection, "{command}\n")
+  if reply != "ok" { panic("`{command}` got `{reply}`") }
+  connection
+}
+
+// Returns the tick in which the message was accepted.
+fn publish(connection: net.Conn, payload: [u8]) -> Int {
+  reply = ask(connection, concat(["publish {payload.size}\n", payload, "\n"]))
+  reply.strip_prefix("ok ")?.to_int() else panic("a message got `{reply}`")
+}
+
+fn check_first_frame(connection: net.Conn, tick: Int, payload: [u8]) {
+  expected =
+    concat([u32(payload.size).be_bytes(), u32(0).be_bytes(), u32(tick).be_bytes(), payload])
+  if read_bytes(connection, expected.size) != expected { panic("a frame was damaged") }
+}
+
+fn check_fullest_link(port: net.Port) {
+  camera = open(port, "declare video {largest} 1000")
+  var desks = List<net.Conn>()
+  for _ in 0..1000 { desks.push(open(port, "subscribe video cable 66")) }
+
+  extra = net.connect("127.0.0.1", port)
+  if ask(extra, "subscribe video cable 1000\n") != "refused full" { panic("too many lanes") }
+
+  payload = List.filled_by(largest, i => u8(i % 251))
+  tick = publish(camera, payload)
+  for desk in desks { check_first_frame(desk, tick, payload) }
+}
+
+fn check_narrow_link_is_paced(port: net.Port) {
+  logger = open(port, "declare log {largest} 1")
+  archive = open(port, "subscribe log radio")
+
+  // At 100 bytes a tick this takes 51 ticks, so there are 50 waits of 10 ms between them.
+  payload = List.filled(5100 - header_size, u8('x'))
+  start = Clock.monotonic()
+  check_first_frame(archive, publish(logger, payload), payload)
+  if Clock.monotonic() - start < 490ms { panic("the link ran faster than its capacity") }
+}
+
 fn main() {
   program = Env.get("PROGRAM") else panic("PROGRAM isn't set")
   port = settings.port("PORT") else panic("PORT isn't set")
-  command = exec.any_program(program, ["--listen", "127.0.0.1:{port}", "--link", "radio=100"])
-  :started(server) = exec.start(command, exec.Start { output: :pipe, error: :inherit })
-    else panic("the broker didn't start")
+  arguments: List<Text> = [
+    "--listen",
+    "127.0.0.1:{port}",
+    "--link",
+    "radio=100",
+    "--link",
+    "cable=1000000",
+  ]
+  :started(server) = exec.start(exec.any_program(program, arguments), exec.Start {
+    output: :pipe,
+    error: :inherit,
+  }) else panic("the broker didn't start")
+
   if Exec.stream(server, :output)?.next() is none { panic("the broker didn't start") }
 
-  client = net.connect("127.0.0.1", port)
-  client.add("declare strain 8 5\n".bytes)
-  if (client.next() else []) != "ok\n" { panic("the declaration was refused") }
-
+  check_fullest_link(port)
+  check_narrow_link_is_paced(port)
   if exec.stop(server, :term, 10s) is not :exited(0) { panic("the broker didn't stop cleanly") }
 }

@@ -1,5 +1,4 @@
-// The state that all connections share. It's edited in place, so a panic here would end the server.
-must only panic explicitly
+// The state that all connections share: the clock, the topics, the links and their subscribers.
 
 import tasks
 import ./demand
@@ -123,6 +122,11 @@ pub fn Broker.publish(edit self, name: Str, payload: Payload) -> PublishReply {
     and (result is :accepted(_))
       == (payload.size <= terms.declaration.largest and @now >= terms.next_allowed)
   claim if result is :refused(_) { identical(self, old self) }
+
+  // The next one is allowed exactly one interval later.
+  claim if result is :accepted(tick) {
+    tick == @now and @topics[name].next_allowed == tick + (old @topics)[name].declaration.interval
+  }
 
   // An accepted message joins each of its topic's lanes, and no others.
   claim if result is :accepted(_) {

@@ -3,7 +3,6 @@
 //
 // The bytes that one subscription can have due rise in steps, one for each message. The check uses
 // the straight line over the tops of those steps, which makes it conservative, and quick.
-must only panic explicitly
 
 import ./terms { Capacity, Declaration, Span, max_frame_size, max_span }
 

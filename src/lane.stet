@@ -1,6 +1,5 @@
 // One reserved subscription, and the messages that it has yet to be sent. Each subscriber has a
 // connection of its own, so a frame can be cut at any byte and resumed in a later tick at no cost.
-must only panic explicitly
 
 import ./demand { Demand, Horizon, parts_per_byte }
 import ./terms { Declaration, Frame, Name, Span, SubscriberId, Tick }

@@ -1,5 +1,4 @@
 // A link that subscribers share, as the operator stated it.
-must only panic explicitly
 
 import ./schedule { Schedule, is_sent }
 import ./terms { Capacity, Delivery, Frame, Name, SubscriberId, total_size }

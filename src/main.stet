@@ -1,3 +1,6 @@
+// The broker's state is edited in place, where a panic would end every connection.
+must only panic explicitly
+
 import cli
 import net
 import tasks

@@ -1,5 +1,4 @@
 // The reserved traffic of one link: who is admitted, and what each tick sends.
-must only panic explicitly
 
 part lemmas/schedule
 

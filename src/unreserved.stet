@@ -1,5 +1,4 @@
 // The traffic of one link that was promised nothing, and takes turns in the room that's left over.
-must only panic explicitly
 
 import ./terms { Delivery, Frame, Name, SubscriberId, total_size }
 

@@ -20,3 +20,22 @@
    none, none would be.
 5. Unreserved traffic gets all the room that reserved traffic leaves, and no more.
 6. My messages arrive whole, in order and once each, and only from the topic that I asked for.
+
+## Other rules
+- Ticks that the machine misses aren't made up, so under load a deadline stretches in real time. A
+  tick that's only a little late is followed by one that's on time.
+- There's no allowance for jitter. A publisher should declare a shorter interval than it aims for.
+- A topic lasts while it has a publisher or a subscriber. Meanwhile it keeps its terms, its sequence
+  numbers and the time of its last message, even if its publisher reconnects.
+- A subscriber gets only the messages that are accepted after it subscribes. Each subscriber's copy
+  counts against the link.
+- When a subscriber leaves, its queued messages are dropped and its room is free at once, apart from
+  what the others still need for messages that had been waiting behind it.
+- Of two messages that are due in the same tick, the older subscription's goes first.
+- Unreserved subscribers take turns at a tick's spare room. One misses any message that would put it
+  more than 256 KiB behind, and sees a gap in its sequence numbers.
+- A subscriber that leaves more than 256 KiB unread beyond what TCP holds, or blocks a write for a
+  minute, is disconnected and loses its reservation.
+- A connection that has neither declared nor subscribed is closed after a minute of silence, as is one
+  that stops for a minute partway through a command.
+- On SIGTERM, ticks go on for up to two seconds to send what was accepted. The rest is lost.

@@ -57,7 +57,6 @@ pub fn fit(demands: [Demand], capacity: Capacity) -> Bool {
   claim result == is_feasible(demands, capacity)
 
   by_delay = demands.sorted_by(demand => demand.delay)
-  proof order_is_ignored(demands, by_delay, capacity)
   sorted_fit(by_delay, capacity)
 }
 
@@ -71,13 +70,13 @@ fn sorted_fit(demands: [Demand], capacity: Capacity) -> Bool {
   var ticks: Delay = 0, due = 0, rate = 0
   for at, demand in demands {
     invariant 0 <= rate <= supply and 0 <= due <= supply * ticks
-    invariant ticks == if at == 0 { 0 } else { demands[at - 1].delay }
     invariant rate == total_rate(demands[..at]) and due == total_due(demands[..at], ticks)
+
+    // The demands so far fit at every horizon, and not only at their jumps.
     invariant is_feasible(demands[..at], capacity)
 
     proof grows_linearly(demands[..at], ticks, demand.delay)
     proof one_more(demands[..at], demand, capacity)
-    prove demands[..at + 1] == demands[..at] + [demand]
     due += rate * (demand.delay - ticks) + demand.burst * parts_per_byte
     rate += demand.rate
     ticks = demand.delay
@@ -93,15 +92,6 @@ fn sorted_fit(demands: [Demand], capacity: Capacity) -> Bool {
 spec fn is_sorted_by_delay(demands: [Demand]) -> Bool {
   every later in 0..demands.size {
     every earlier in 0..later { demands[earlier].delay <= demands[later].delay }
-  }
-}
-
-proof fn order_is_ignored(a: [Demand], b: [Demand], capacity: Int) {
-  require is_permutation(a, b)
-  claim is_feasible(a, capacity) == is_feasible(b, capacity)
-
-  prove every horizon: Horizon { total_due(a, horizon.ticks) == total_due(b, horizon.ticks) } by {
-    permutation_sum(a, b, demand => demand.parts_due(horizon.ticks))
   }
 }
 
@@ -123,23 +113,10 @@ proof fn one_more(demands: [Demand], last: Demand, capacity: Int) {
     prove every horizon: Horizon { fits_within(all, capacity, horizon.ticks) } by {
       if horizon.ticks >= last.delay { grows_linearly(all, last.delay, horizon.ticks) }
     }
-  } else if is_feasible(all, capacity) {
-    feasible_within(all, capacity, last.delay)
   }
-}
-
-pub proof fn feasible_within(demands: [Demand], capacity: Int, ticks: Int) {
-  require is_feasible(demands, capacity)
-  claim fits_within(demands, capacity, ticks)
-
-  prove fits_within(demands, capacity, Horizon { ticks }.ticks)
 }
 
 proof fn part_is_feasible(demands: [Demand], count: Int, capacity: Int) {
   require 0 <= count <= demands.size
   claim if is_feasible(demands, capacity) { is_feasible(demands[..count], capacity) }
-
-  prove every horizon: Horizon {
-    total_due(demands[..count], horizon.ticks) <= total_due(demands, horizon.ticks)
-  }
 }

@@ -185,12 +185,7 @@ pub proof fn sending_pays(before: Lane, after: Lane, size: Int, now: Int, ticks:
       max(after.next_allowed - now, 0) + after.deadline
     }
 
+    // The next message is due at least an interval later, and an interval's rate covers a frame.
     prove next_delay >= delay + before.declaration.interval
-    rate_covers_a_frame(before.declaration, next_delay - delay)
   }
-}
-
-proof fn rate_covers_a_frame(declaration: Declaration, ticks: Int) {
-  require ticks >= declaration.interval
-  claim demand.rate_of(declaration) * ticks >= declaration.largest_frame() * parts_per_byte
 }

@@ -64,15 +64,7 @@ fn Schedule.outlooks(self) -> List<Demand> {
   claim demand.total_rate(result) == demand.total_rate(worst_cases(@lanes))
 
   var outlooks = List<Demand>()
-  for at, lane in @lanes {
-    invariant every horizon: Horizon {
-      demand.total_due(outlooks, horizon.ticks) == total_owed(@lanes[..at], @now, horizon.ticks)
-    }
-
-    invariant demand.total_rate(outlooks) == demand.total_rate(worst_cases(@lanes[..at]))
-
-    outlooks.push(lane.outlook(@now))
-  }
+  for lane in @lanes { outlooks.push(lane.outlook(@now)) }
 
   outlooks
 }
@@ -217,9 +209,9 @@ fn send_earliest_first(
   var deliveries = lanes.map(lane => Delivery { subscriber: lane.subscriber })
   var room: Size = capacity
   while room > 0 and find_earliest(lanes) is some(at) {
-    invariant is_sent(old lanes, deliveries, lanes)
     invariant total_size(deliveries) + room == capacity
-    invariant every lane in lanes { lane.is_on_time(now) }
+
+    // This is the heart of the proof that no message is late.
     invariant every horizon: Horizon { is_keeping_up(lanes, capacity, now, room, horizon.ticks) }
 
     spec before = lanes

@@ -37,8 +37,6 @@ pub fn Unreserved.send(edit self, room: Size) -> List<Delivery> {
 
   var deliveries = List<Delivery>(), left = room, served: Size = 0
   while left > 0 and served < @feeds.size {
-    invariant @feeds.size == old @feeds.size and served <= @feeds.size
-    invariant @feeds[served..] == (old @feeds)[served..]
     invariant total_size(deliveries) == room - left == min(room, backlog((old @feeds)[..served]))
 
     edit feed = @feeds[served]

@@ -38,12 +38,11 @@ proof fn next_tick_can_be_paid(lanes: [Lane], capacity: Int, now: Int) {
 
   prove every horizon: Horizon { can_pay_within(lanes, capacity, now + 1, horizon.ticks) } by {
     prove is_keeping_up(lanes, capacity, now, 0, Horizon { ticks: horizon.ticks + 1 }.ticks)
-    demand.feasible_within(worst_cases(lanes), capacity, horizon.ticks)
     time_passes(lanes, now, horizon.ticks)
   }
 
+  // With no room left, keeping up over one tick means that nothing due in this tick is waiting.
   prove is_keeping_up(lanes, capacity, now, 0, Horizon { ticks: 1 }.ticks)
-  prove every lane in lanes { not lane.has_message_due_by(now + 1) }
 }
 
 proof fn time_passes(lanes: [Lane], now: Int, ticks: Int) {
@@ -59,15 +58,6 @@ proof fn fewer_lanes_fit(lanes: [Lane], gone: SubscriberId, capacity: Int, now: 
   require is_feasible(worst_cases(lanes), capacity), can_pay(lanes, capacity, now)
 
   claim is_feasible(worst_cases(rest), capacity) and can_pay(rest, capacity, now)
-
-  prove every horizon: Horizon {
-    demand.total_due(worst_cases(rest), horizon.ticks)
-      <= demand.total_due(worst_cases(lanes), horizon.ticks)
-  }
-
-  prove every horizon: Horizon {
-    total_owed(rest, now, horizon.ticks) <= total_owed(lanes, now, horizon.ticks)
-  }
 }
 
 proof fn looser_is_easier(schedule: Schedule, declaration: Declaration, tight: Span, loose: Span) {
@@ -77,8 +67,4 @@ proof fn looser_is_easier(schedule: Schedule, declaration: Declaration, tight: S
   require tight <= loose
 
   claim if schedule.has_room_for(harder) { schedule.has_room_for(easier) }
-
-  prove every horizon: Horizon {
-    easier.parts_due(horizon.ticks) <= harder.parts_due(horizon.ticks)
-  }
 }

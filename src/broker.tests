@@ -167,3 +167,45 @@ test "a link's subscribers are limited, and unreserved ones can't crowd out the 
 
   expect broker.reserve("strain", "cable", 1000) == :refused(:full)
 }
+
+fn accepted(reply: SubscribeReply) -> SubscriberId {
+  :subscribed(id) = reply else panic("a subscription was refused")
+  id
+}
+
+fn Broker.subscribe(edit self, topic: Name, link: Name, deadline: Span?) -> SubscriberId {
+  accepted(match deadline {
+    some(ticks) => @reserve(topic, link, ticks)
+    none => @subscribe_unreserved(topic, link)
+  })
+}
+
+fn Broker.publish_and_tick(edit self, topic: Str, frame_size: Int) {
+  expect @publish(topic, List.filled(frame_size - 12, u8(0))) is :accepted(_)
+  @tick()
+}
+
+test "a subscriber may be 256 KiB behind when more is sent to it, and not a byte further" {
+  var broker = Broker.new([LinkSetting { name: "cable", capacity: 1_000_000 }])
+  _ = broker.declare("video", Declaration { largest: 65_536, interval: 1 })
+  deadline: Span? = each(1, none)
+  slow = broker.subscribe("video", "cable", deadline)
+  prompt = broker.subscribe("video", "cable", deadline)
+
+  excess = each(0, 1)
+  for size in [65_536, 65_536, 65_536, 65_536 + excess, 100] {
+    broker.publish_and_tick("video", size)
+    expect broker.take_output(prompt).bytes.size == size
+  }
+
+  output = broker.take_output(slow)
+  broker.publish_and_tick("video", 50)
+  expect broker.take_output(prompt).bytes.size == 50
+  if excess == 0 {
+    expect output.state == :open and output.bytes.size == 262_244
+    expect broker.take_output(slow).bytes.size == 50
+  } else {
+    expect output == Output { state: :cut_off }
+    expect broker.take_output(slow) == Output { state: :cut_off }
+  }
+}

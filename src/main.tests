@@ -244,3 +244,24 @@ test "a subscriber may wait in silence, and a shutdown first sends it what was a
     expect since.exit_codes() == [0]
   })
 }
+
+test "a subscriber that's briefly behind catches up, and keeps its subscription" {
+  with_server(() => {
+    expect send("camera", "declare video 60000 1\n") == "ok\n"
+    expect send("desk", "subscribe video cable {each("1", "")}\n") == "ok\n"
+
+    picture = "x".repeat(60_000)
+    var unread = List<u8>()
+    for tick in 1..=6 {
+      next_tick()
+      expect publish("camera", picture) == "ok {tick}\n"
+      unread.extend(frame(u32(tick - 1), u32(tick), picture))
+    }
+
+    next_tick()
+    expect receive("desk") == unread
+    expect publish("camera", "next") == "ok 7\n"
+    next_tick()
+    expect receive("desk") == frame(sequence: 6, tick: 7, "next")
+  })
+}

@@ -145,7 +145,7 @@ test "of subscribers that want the last room at once, one gets it, until it leav
 test "while a topic has subscribers, reconnecting changes neither its terms nor its allowance" {
   with_server(() => {
     expect send("rig", "declare strain 8 100\n") == "ok\n"
-    expect send("desk", "subscribe strain radio 1\n") == "ok\n"
+    expect send("desk", "subscribe strain {each("radio", "cable")} {each("1", "")}\n") == "ok\n"
     expect publish("rig", "a") == "ok 0\n"
     close("rig")
     wait(100ms)
@@ -157,6 +157,20 @@ test "while a topic has subscribers, reconnecting changes neither its terms nor 
     close("desk")
     wait(100ms)
     expect send("rig", "declare strain 8 1\n") == "ok\n"
+  })
+}
+
+test "a subscriber's sequence numbers go on when its publisher reconnects" {
+  with_server(() => {
+    expect send("rig", "declare strain 8 1\n") == "ok\n"
+    expect send("desk", "subscribe strain radio {each("1", "")}\n") == "ok\n"
+    expect publish("rig", "a") == "ok 0\n"
+    close("rig")
+    next_tick()
+    expect send("rig", "declare strain 8 1\n") == "ok\n"
+    expect publish("rig", "b") == "ok 1\n"
+    next_tick()
+    expect receive("desk") == frame(sequence: 0, tick: 0, "a") + frame(sequence: 1, tick: 1, "b")
   })
 }
 

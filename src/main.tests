@@ -1,4 +1,5 @@
 // These tests run the real main on a simulated network and clock.
+import runtime
 import tasks
 import server/scenarios { checkpoint, close, send_sigterm, wait, write_bytes, write_bytes_until }
 
@@ -277,5 +278,23 @@ test "a subscriber that's briefly behind catches up, and keeps its subscription"
     expect publish("camera", "next") == "ok 7\n"
     next_tick()
     expect receive("desk") == frame(sequence: 6, tick: 7, "next")
+  })
+}
+
+test "while memory is short, new messages are refused and use up nothing, and old ones leave" {
+  with_server(() => {
+    expect send("rig", "declare strain 18 1\n") == "ok\n"
+    expect send("desk", "subscribe strain cable {each("1", "")}\n") == "ok\n"
+    expect publish("rig", "before") == "ok 0\n"
+
+    runtime.simulate_memory_shortage(true)
+    next_tick()
+    expect publish("rig", "during") == "refused full\n"
+    expect receive("desk") == frame(sequence: 0, tick: 0, "before")
+
+    runtime.simulate_memory_shortage(false)
+    expect publish("rig", "after") == "ok 1\n"
+    next_tick()
+    expect receive("desk") == frame(sequence: 1, tick: 1, "after")
   })
 }

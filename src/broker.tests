@@ -29,8 +29,8 @@ data Desk {
 type Rig {
   broker: Broker,
   links: List<LinkSetting>,
-  sensors: List<Sensor>,
   rng: Rng,
+  sensors: List<Sensor> = [],
   desks: List<Desk> = [],
   now: Int = 0,
 }
@@ -38,18 +38,15 @@ type Rig {
 fn Rig.new(seed: u64) -> Rig {
   var rng = random.new(seed)
   links = link_names.map(name => LinkSetting { name, capacity: 5 + rng.below(60) })
-  sensors =
-    topic_names.map(name => Sensor { name, largest: rng.below(90), interval: 1 + rng.below(30) })
+  var rig = Rig { broker: Broker.new(links), links, rng }
+  for name in topic_names { rig.add_sensor(name, longest_interval: 30) }
+  rig
+}
 
-  var broker = Broker.new(links)
-  for sensor in sensors {
-    _ = broker.declare(sensor.name, Declaration {
-      largest: sensor.largest,
-      interval: sensor.interval,
-    })
-  }
-
-  Rig { broker, links, sensors, rng }
+fn Rig.add_sensor(edit self, name: Name, longest_interval: Span) {
+  declaration = Declaration { largest: @rng.below(90), interval: 1 + @rng.below(longest_interval) }
+  expect @broker.declare(name, declaration) == :declared
+  @sensors.push(Sensor { name, largest: declaration.largest, interval: declaration.interval })
 }
 
 // Reserved subscribers take the tightest deadline on offer, which keeps the links close to full.
@@ -151,6 +148,44 @@ test "while subscribers come and go and publishers overrun, no promise or link i
     for _ in 0..rig.rng.below(4) { rig.join() }
     rig.step()
   }
+}
+
+// A new sensor is subscribed to as tightly as the radio allows, and at once sends its rare message.
+fn Rig.raise_alarm(edit self) {
+  topic: Name = "alarm-{@sensors.size}"
+  @add_sensor(topic, longest_interval: 10_000)
+
+  var deadline: Span = 1
+  var reply = @broker.reserve(topic, "radio", deadline)
+  if reply is :refused(:too_tight(offer)) {
+    deadline = offer
+    reply = @broker.reserve(topic, "radio", offer)
+    expect reply is :subscribed(_)
+  }
+
+  if reply is :subscribed(id) { @desks.push(Desk { id, topic, link: "radio", deadline }) }
+  @publish(@sensors.size - 1)
+}
+
+fn Rig.dismiss_served(edit self) {
+  for desk in @desks {
+    if desk.promises.is_empty() { @broker.unsubscribe(desk.id) }
+  }
+
+  @desks.retain(desk => not desk.promises.is_empty())
+}
+
+// In the test above, frequent messages make the check so cautious that there's always slack. Here
+// there's none, so a newcomer that's given a leaver's room too soon makes someone else late.
+test "a run of subscribers that each take one message and leave makes nobody late" (seed: u64) {
+  var rig = Rig.new(seed)
+  for _ in 0..30 {
+    for _ in rig.desks.size..4 { rig.raise_alarm() }
+    rig.tick()
+    rig.dismiss_served()
+  }
+
+  expect rig.sensors.size > 4
 }
 
 test "a link's subscribers are limited, and unreserved ones can't crowd out the reserved" {

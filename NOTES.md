@@ -10,6 +10,8 @@
   own headers, so state a capacity that leaves room for both.
 - **Who may connect?** SPEC.md names no accounts, so anyone who can reach the port may publish or
   reserve. The broker belongs on the rig's own network.
+- **Who gives way when memory is short?** Publishers do: their messages are refused, even if it's slow
+  or unreserved subscribers that hold the memory. A reservation sets aside room on a link, not memory.
 
 ## Rules that must always hold
 1. A message that the broker accepted leaves for each reserved subscriber by its deadline, counted
@@ -36,6 +38,8 @@
   more than 256 KiB behind, and sees a gap in its sequence numbers.
 - A subscriber that leaves more than 256 KiB unread beyond what TCP holds, or blocks a write for a
   minute, is disconnected and loses its reservation.
-- A connection that has neither declared nor subscribed is closed after a minute of silence, as is one
+- A message gets `refused full` if its subscribers' copies could take the broker past 70% of its
+  memory limit (`STET_MEMORY`, or else the machine's). That uses up none of its publisher's allowance.
+ declared nor subscribed is closed after a minute of silence, as is one
   that stops for a minute partway through a command.
 - On SIGTERM, ticks go on for up to two seconds to send what was accepted. The rest is lost.

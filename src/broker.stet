@@ -5,7 +5,7 @@ import ./demand
 import ./lane { Lane }
 import ./link { Link, LinkSetting }
 import ./protocol
-import ./terms { Declaration, Name, Payload, Span, SubscriberId, Tick }
+import ./terms { Declaration, Name, Payload, PayloadSize, Span, SubscriberId, Tick, header_size }
 import ./topic { Topic, Violation }
 
 // These keep a tick and an admission check short. They're separate so that unreserved subscribers
@@ -22,6 +22,8 @@ pub shared port Hub = Broker {
   current_tick,
   tick,
   declare,
+  memory_to_publish,
+  memory_to_publish_anything,
   publish,
   remove_publisher,
   reserve,
@@ -113,6 +115,26 @@ pub fn Broker.declare(edit self, name: Name, declaration: Declaration) -> Declar
 
   :declared
 }
+
+// About the most that one message can add. Each subscriber gets a copy of it, and the buffers of
+// one that's behind may double to make room for that.
+pub fn Broker.memory_to_publish(self, topic: Str, size: PayloadSize) -> Int {
+  var total: i128 = 0
+  for _, subscription in @subscriptions {
+    if subscription.topic == topic { total += header_size + size + subscription.output.bytes.size }
+  }
+
+  for _, link in @links {
+    for feed in link.unreserved.feeds {
+      if feed.topic == topic { total += feed.unsent.size }
+    }
+  }
+
+  Int.of(total) else panic("the buffers are all in memory")
+}
+
+// The same for any message, without a search. A mebibyte covers a subscriber's fullest buffers.
+pub fn Broker.memory_to_publish_anything(self) -> Int { @subscriptions.size * (1 << 20) }
 
 pub type PublishReply = accepted(Tick) | refused(Violation)
 

@@ -1,6 +1,5 @@
 // Runs a busy rig against the broker, and judges it only by the replies and bytes that come out.
 import random { Rng }
-import ./terms { PayloadSize }
 
 const link_names: List<Name> = ["radio", "cable"]
 const topic_names: List<Name> = ["strain", "heat", "pressure", "vibration", "log"]
@@ -243,4 +242,19 @@ test "a subscriber may be 256 KiB behind when more is sent to it, and not a byte
     expect output == Output { state: :cut_off }
     expect broker.take_output(slow) == Output { state: :cut_off }
   }
+}
+
+test "a message needs memory for each copy, and for its subscribers' buffers to double" {
+  var broker = Broker.new([LinkSetting { name: "radio", capacity: 130 }])
+  _ = broker.declare("log", Declaration { largest: 88, interval: 1 })
+  _ = broker.subscribe("log", "radio", 1)
+  _ = broker.subscribe("log", "radio", none)
+  expect broker.memory_to_publish("log", 88) == 200
+
+  broker.publish_and_tick("log", 100)
+  expect broker.memory_to_publish("log", 88) == 400
+  expect broker.memory_to_publish("strain", 88) == 0
+
+  // At worst, each has a full backlog, an output that's about to be cut off, and the largest frame.
+  expect broker.memory_to_publish_anything() >= 2 * (262_144 + 262_144 + 65_548)
 }

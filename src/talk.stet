@@ -78,8 +78,14 @@ fn read_payload(edit connection: Connection, size: PayloadSize) -> Payload {
   payload
 }
 
+// The first test is only for speed.
+fn has_memory_to_publish(topic: Str, size: PayloadSize) -> Bool {
+  config.has_memory_for_growth(Hub.memory_to_publish_anything())
+    or config.has_memory_for_growth(Hub.memory_to_publish(topic, size))
+}
+
 fn publish(topic: Str, payload: Payload) -> Text {
-  if not config.has_memory_for_growth() { return "refused full\n" }
+  if not has_memory_to_publish(topic, payload.size) { return "refused full\n" }
   match Hub.publish(topic, payload) {
     :accepted(tick) => "ok {tick}\n"
     :refused(:too_large) => "refused too_large\n"

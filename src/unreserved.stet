@@ -43,6 +43,7 @@ pub fn Unreserved.send(edit self, room: Size) -> List<Delivery> {
     size = min(left, feed.unsent.size)
     deliveries.push(Delivery { subscriber: feed.subscriber, bytes: feed.unsent[..size] })
     feed.unsent.remove_range(0, size)
+    if feed.unsent.is_empty() { feed.unsent.shrink_to_fit() }
     left -= size
     served += 1
   }

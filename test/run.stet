@@ -30,9 +30,18 @@ fn open(port: net.Port, command: Str) -> net.Conn {
   connection
 }
 
+fn wait_for_next_tick(connection: net.Conn) {
+  before = ask(connection, "clock\n")
+  while ask(connection, "clock\n") == before {}
+}
+
+fn try_publish(connection: net.Conn, payload: [u8]) -> Text {
+  ask(connection, concat(["publish {payload.size}\n", payload, "\n"]))
+}
+
 // Returns the tick in which the message was accepted.
 fn publish(connection: net.Conn, payload: [u8]) -> Int {
-  reply = ask(connection, concat(["publish {payload.size}\n", payload, "\n"]))
+  reply = try_publish(connection, payload)
   reply.strip_prefix("ok ")?.to_int() else panic("a message got `{reply}`")
 }
 
@@ -66,9 +75,40 @@ fn check_narrow_link_is_paced(port: net.Port) {
   if Clock.monotonic() - start < 490ms { panic("the link ran faster than its capacity") }
 }
 
-fn main() {
+// Each archive has its own copy of its backlog, and at 256 KiB each they'd need all of 64 MiB.
+fn check_backlogs_fit_in_memory(port: net.Port) {
+  rig = open(port, "declare strain 8 1000")
+  desk = open(port, "subscribe strain radio 1")
+  logger = open(port, "declare log {largest} 1")
+  var archives = List<net.Conn>()
+  for _ in 0..256 { archives.push(open(port, "subscribe log radio")) }
+
+  page = List.filled(largest, u8('x'))
+  _ = publish(logger, page)
+  var reply = ""
+  for _ in 0..5 {
+    wait_for_next_tick(logger)
+    reply = try_publish(logger, page)
+  }
+
+  if reply != "refused full" { panic("a message with no room got `{reply}`") }
+  check_first_frame(desk, publish(rig, "17.25"), "17.25")
+}
+
+// There's memory for one round of copies, but not for two.
+fn check_sent_backlogs_are_freed(port: net.Port) {
+  camera = open(port, "declare video {largest} 1")
+  var screens = List<net.Conn>()
+  for _ in 0..400 { screens.push(open(port, "subscribe video cable")) }
+
+  for _ in 0..2 {
+    _ = publish(camera, List.filled(largest, u8('x')))
+    for screen in screens { _ = read_bytes(screen, header_size + largest) }
+  }
+}
+
+fn with_broker<E>(port: net.Port, memory: Str, run_checks: fn() fails E) {
   program = Env.get("PROGRAM") else panic("PROGRAM isn't set")
-  port = settings.port("PORT") else panic("PORT isn't set")
   arguments: List<Text> = [
     "--listen",
     "127.0.0.1:{port}",
@@ -80,11 +120,22 @@ fn main() {
   :started(server) = exec.start(exec.any_program(program, arguments), exec.Start {
     output: :pipe,
     error: :inherit,
+    env: [exec.Variable { name: "STET_MEMORY", value: memory }],
   }) else panic("the broker didn't start")
 
   if Exec.stream(server, :output)?.next() is none { panic("the broker didn't start") }
 
-  check_fullest_link(port)
-  check_narrow_link_is_paced(port)
+  run_checks()
   if exec.stop(server, :term, 10s) is not :exited(0) { panic("the broker didn't stop cleanly") }
+}
+
+fn main() {
+  port = settings.port("PORT") else panic("PORT isn't set")
+  with_broker(port, memory: "1G", () => {
+    check_fullest_link(port)
+    check_narrow_link_is_paced(port)
+  })
+
+  with_broker(port, memory: "64M", () => check_backlogs_fit_in_memory(port))
+  with_broker(port, memory: "64M", () => check_sent_backlogs_are_freed(port))
 }

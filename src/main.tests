@@ -298,3 +298,86 @@ test "while memory is short, new messages are refused and use up nothing, and ol
     expect receive("desk") == frame(sequence: 1, tick: 1, "after")
   })
 }
+
+fn is_closed(connection: Str) -> Bool { write_bytes(connection, [], 50ms).is_closed() }
+
+test "a shutdown goes on ticking for two seconds, and no longer" {
+  with_server(() => {
+    expect send("logger", "declare log 1000 100\n") == "ok\n"
+    expect send("archive", "subscribe log radio {each("100", "")}\n") == "ok\n"
+    page = "x".repeat(1000)
+    expect publish("logger", page) == "ok 0\n"
+
+    since = checkpoint()
+    send_sigterm()
+    expect since.exit_codes() == [0]
+    expect checkpoint().at - since.at < 3000
+    expect receive("archive") == frame(sequence: 0, tick: 0, page)[..40]
+  })
+}
+
+test "ticks that the machine missed aren't made up in a burst" {
+  with_server(() => {
+    expect send("logger", "declare log 1000 100\n") == "ok\n"
+    expect send("archive", "subscribe log radio 100\n") == "ok\n"
+    expect publish("logger", "x".repeat(1000)) == "ok 0\n"
+
+    scenarios.main_host().pause(10s)
+    wait(10s)
+    expect send("timekeeper", "clock\n") == "ok 1 1000000\n"
+    expect receive("archive").size == 20
+    wait(1s)
+    expect receive("archive").size == 20
+  })
+}
+
+test "a minute of silence closes a connection that has no role, or is partway through a command" {
+  with_server(() => {
+    _ = send(
+      "client",
+      each("clock\n", "declare strain 8 5\npub", "declare strain 8 5\npublish 2\nx"),
+    )
+    wait(58s)
+    expect not is_closed("client")
+    wait(4s)
+    expect is_closed("client")
+  })
+}
+
+test "a subscriber that blocks a write for a minute loses its reservation" {
+  with_server(() => {
+    expect send("camera", "declare video 60000 1\n") == "ok\n"
+    expect send("spare", "declare still 60000 1\n") == "ok\n"
+    expect send("stalled", "subscribe video cable 1\n") == "ok\n"
+    for i in 0..15 {
+      expect send("desk-{i}", "subscribe still cable 1\n") == "ok\n"
+    }
+
+    for _ in 0..2 {
+      expect publish("camera", "x".repeat(60_000)).starts_with("ok ")
+      next_tick()
+    }
+
+    wait(58s)
+    expect send("late", "subscribe still cable 1\n") == "refused no_room\n"
+    wait(4s)
+    expect send("late", "subscribe still cable 1\n") == "ok\n"
+  })
+}
+
+test "a subscriber that sends anything leaves, with no reply in its stream" {
+  with_server(() => {
+    expect send("rig", "declare strain 8 1\n") == "ok\n"
+    expect send("desk", "subscribe strain radio 1\n") == "ok\n"
+    reply = write_bytes("desk", "clock\n", 200ms)
+    expect reply.bytes().is_empty() and reply.is_closed()
+    expect send("next", "subscribe strain radio 1\n") == "ok\n"
+  })
+}
+
+test "a publisher can't also subscribe" {
+  with_server(() => {
+    reply = write_bytes("rig", "declare strain 8 1\nsubscribe strain radio 1\n", 200ms)
+    expect reply.bytes() == "ok\nbad\n" and reply.is_closed()
+  })
+}

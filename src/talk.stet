@@ -10,7 +10,7 @@ import ./terms { Declaration, Name, Payload, PayloadSize, SubscriberId }
 pub const options: listener.Options = listener.Options {
   files_per_connection: 0,
   read_timeout: 60s,
-  shutdown_timeout: 4s,
+  shutdown_timeout: 2600ms,  // The listener keeps the last 600 ms for itself.
   limits: tasks.Limits { cpu: :per_slice(10s) },
 }
 

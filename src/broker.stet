@@ -5,7 +5,10 @@ import ./demand
 import ./lane { Lane }
 import ./link { Link, LinkSetting }
 import ./protocol
-import ./terms { Declaration, Name, Payload, PayloadSize, Span, SubscriberId, Tick, header_size }
+import ./terms {
+  Declaration, Name, Payload, PayloadSize, Span, SubscriberId, Tick, Delivery, bytes_for,
+  is_one_each, header_size,
+}
 import ./topic { Topic, Violation }
 
 // These keep a tick and an admission check short. They're separate so that unreserved subscribers
@@ -40,15 +43,40 @@ pub data Output { bytes: List<u8> = [], state: StreamState = :open }
 pub type StreamState = open | finished | cut_off
 
 type Subscription { topic: Name, link: Name, output: Output = Output {} }
+type Subscriptions = Map<SubscriberId, Subscription>
 
 pub type Broker {
   links: Map<Text, Link>,
   now: Tick = 0,
   topics: Map<Text, Topic> = Map(),
-  subscriptions: Map<SubscriberId, Subscription> = Map(),
+  subscriptions: Subscriptions = Map(),
   subscribers_so_far: Int = 0,
 }
   claim every _, link in @links { link.reserved.now == @now and is_policed(link, @topics) }
+  claim every name, link in @links { serves_its_subscribers(link, name, @subscriptions) }
+
+  // No id is given out twice, and a topic lasts for as long as anyone is sent it.
+  claim every id, subscription in @subscriptions {
+    Int(id) < @subscribers_so_far
+      and @links.has(subscription.link)
+      and (subscription.is_cut_off() or @topics.has(subscription.topic))
+  }
+
+spec fn Subscription.is_cut_off(self) -> Bool { @output.state is :cut_off }
+
+// Until it's cut off, each subscriber has one lane or feed, for the topic and on the link that it
+// asked for. Nobody else has one.
+spec fn serves_its_subscribers(link: Link, name: Str, subscriptions: Subscriptions) -> Bool {
+  link.serves_nobody_twice() and every id: SubscriberId {
+    if subscriptions.get(id) is some(subscription)
+        and subscription.link == name
+        and not subscription.is_cut_off() {
+      link.topic_of(id) == subscription.topic
+    } else {
+      link.topic_of(id) is none
+    }
+  }
+}
 
 // Whatever a topic accepts also obeys the terms on which its lanes were admitted.
 spec fn is_policed(link: Link, topics: Map<Text, Topic>) -> Bool {
@@ -66,31 +94,157 @@ pub fn Broker.new(settings: [LinkSetting]) -> Broker {
 pub fn Broker.current_tick(self) -> Tick { @now }
 
 pub fn Broker.tick(edit self) {
+  claim @now == old @now + 1
+  claim every id, was in old @subscriptions {
+    @subscriptions[id].has_had_tick(id, @links[was.link], was, (old @links)[was.link])
+  }
+
   next = Tick.of(@now + 1) else panic("the ticks ran out")
-  for _, edit link in @links { run_tick(edit link, edit @subscriptions) }
+  for name, edit link in @links {
+    invariant every id: SubscriberId { @subscriptions.has(id) == (old @subscriptions).has(id) }
+    invariant every id, was in old @subscriptions {
+      if _rest.has(was.link) {
+        @subscriptions[id] == was
+      } else {
+        @subscriptions[id].has_had_tick(id, @links[was.link], was, (old @links)[was.link])
+      }
+    }
+
+    invariant every key, each in @links { serves_its_subscribers(each, key, @subscriptions) }
+
+    run_tick(edit link, proof_only(name), edit @subscriptions)
+  }
+
   @now = next
 }
 
-fn run_tick(edit link: Link, edit subscriptions: Map<SubscriberId, Subscription>) {
-  proved require link.reserved.now < 1 << 62
+fn run_tick(edit link: Link, name: ProofOnly<Text>, edit subscriptions: Subscriptions) {
+  proved require link.reserved.now < 1 << 62, serves_its_subscribers(link, name, subscriptions)
   claim link.reserved.now == old link.reserved.now + 1
   claim has_no_new_lanes(link, old link)
+  claim serves_its_subscribers(link, name, subscriptions)
+  claim every id: SubscriberId { subscriptions.has(id) == (old subscriptions).has(id) }
+  claim every id, was in old subscriptions {
+    if was.link == name {
+      subscriptions[id].has_had_tick(id, link, was, old link)
+    } else {
+      subscriptions[id] == was
+    }
+  }
 
-  for delivery in link.tick() {
-    invariant link.reserved.now == old link.reserved.now + 1
+  deliveries = link.tick()
+  spec ticked = link
+  cut_off = hand_over(deliveries, edit subscriptions)
+  for at, gone in cut_off {
+    invariant link.reserved.now == ticked.reserved.now
     invariant has_no_new_lanes(link, old link)
+    invariant every id: SubscriberId {
+      if cut_off[..at].has(id) { link.topic_of(id) is none } else { link.is_same_for(id, ticked) }
+    }
 
+    link.remove(gone)
+  }
+
+  prove every id, was in old subscriptions {
+    if was.link == name { subscriptions[id].has_had_tick(id, link, was, old link) }
+  } by {
+    spec bytes = bytes_for(deliveries, id)
+    if not cut_off.has(id) {
+      prove link.is_same_for(id, ticked)
+      prove ticked.has_sent(id, bytes, old link)
+      prove link.has_sent(id, bytes, old link)
+      prove subscriptions[id].output.bytes[was.output.bytes.size..] == bytes
+    }
+  }
+}
+
+spec fn Subscription.has_had_tick(
+  self,
+  id: SubscriberId,
+  link: Link,
+  before: Subscription,
+  link_before: Link,
+) -> Bool {
+  unread = before.output.bytes
+  @topic == before.topic
+    and @link == before.link
+    and if @output.state == before.output.state {
+      unread.is_prefix_of(@output.bytes)
+        and link.has_sent(id, @output.bytes[unread.size..], link_before)
+    } else {
+      @is_cut_off() and unread.size > 262_144
+    }
+}
+
+// Adds each delivery to its subscriber's output, and returns the subscribers that it cut off
+// instead.
+fn hand_over(deliveries: [Delivery], edit subscriptions: Subscriptions) -> List<SubscriberId> {
+  proved require is_one_each(deliveries),
+    every delivery in deliveries { subscriptions.has(delivery.subscriber) }
+  claim is_handed_over(deliveries, old subscriptions, subscriptions, result)
+
+  var cut_off = List<SubscriberId>()
+  for at, delivery in deliveries {
+    invariant is_handed_over(deliveries[..at], old subscriptions, subscriptions, cut_off)
+
+    proof next_delivery(deliveries, at)
     if delivery.bytes.is_empty() { continue }
     id = delivery.subscriber
-    edit subscription = subscriptions.get(id) else panic("a link only sends to subscribers")
-    if subscription.output.bytes.size > max_unwritten {
-      subscription.output = Output { state: :cut_off }
-      link.remove(id)
+    edit output = subscriptions[id].output
+    if output.bytes.size > max_unwritten {
+      output = Output { state: :cut_off }
+      cut_off.push(id)
     } else {
-      subscription.output.bytes.extend(delivery.bytes)
+      output.bytes.extend(delivery.bytes)
     }
 
     output_ready(id).wake_all()
+  }
+
+  cut_off
+}
+
+spec fn is_handed_over(
+  deliveries: [Delivery],
+  before: Subscriptions,
+  after: Subscriptions,
+  cut_off: [SubscriberId],
+) -> Bool {
+  every id: SubscriberId {
+    if before.get(id) is some(was) {
+      after.get(id) is some(subscription)
+        and subscription.was_handed(bytes_for(deliveries, id), was)
+        and cut_off.has(id) == was.is_overrun_by(bytes_for(deliveries, id))
+    } else {
+      not after.has(id) and not cut_off.has(id)
+    }
+  }
+}
+
+spec fn Subscription.is_overrun_by(self, bytes: [u8]) -> Bool {
+  bytes.size > 0 and @output.bytes.size > max_unwritten
+}
+
+spec fn Subscription.was_handed(self, bytes: [u8], before: Subscription) -> Bool {
+  @topic == before.topic
+    and @link == before.link
+    and if before.is_overrun_by(bytes) {
+      @is_cut_off() and @output.bytes.size == 0
+    } else {
+      @output.state == before.output.state and @output.bytes == before.output.bytes + bytes
+    }
+}
+
+proof fn next_delivery(deliveries: [Delivery], at: Int) {
+  require is_one_each(deliveries), 0 <= at < deliveries.size
+  claim bytes_for(deliveries[..at], deliveries[at].subscriber).size == 0
+  claim every id: SubscriberId {
+    bytes_for(deliveries[..at + 1], id)
+      == if id == deliveries[at].subscriber {
+        deliveries[at].bytes
+      } else {
+        bytes_for(deliveries[..at], id)
+      }
   }
 }
 
@@ -210,7 +364,8 @@ pub fn Broker.reserve(edit self, topic: Name, link_name: Name, deadline: Span) -
     return :refused(:too_tight(offer))
   }
 
-  @add_subscription(id, topic, link_name)
+  @subscriptions[id] = Subscription { topic, link: link_name }
+  @subscribers_so_far += 1
   :subscribed(id)
 }
 
@@ -221,13 +376,9 @@ pub fn Broker.subscribe_unreserved(edit self, topic: Name, link_name: Name) -> S
 
   id = SubscriberId(@subscribers_so_far)
   link.unreserved.add(id, topic)
-  @add_subscription(id, topic, link_name)
-  :subscribed(id)
-}
-
-fn Broker.add_subscription(edit self, id: SubscriberId, topic: Name, link: Name) {
-  @subscriptions[id] = Subscription { topic, link }
+  @subscriptions[id] = Subscription { topic, link: link_name }
   @subscribers_so_far += 1
+  :subscribed(id)
 }
 
 // This is woken whenever `has_output` becomes true.

@@ -1,19 +1,39 @@
 // A link that subscribers share, as the operator stated it.
 
 import ./schedule { Schedule, is_sent }
-import ./terms { Capacity, Delivery, Frame, Name, SubscriberId, total_size }
+import ./terms { Capacity, Delivery, Frame, Name, SubscriberId, bytes_for, is_one_each, total_size }
 import ./unreserved { Unreserved, backlog }
 
 pub data Link { reserved: Schedule, unreserved: Unreserved = Unreserved.new() }
 
 pub fn Link.new(capacity: Capacity) -> Link { Link { reserved: Schedule.new(capacity) } }
 
+// The topic that a subscriber is sent over this link, whether it's reserved or not.
+pub spec fn Link.topic_of(self, id: SubscriberId) -> Name? {
+  @reserved.lane_of(id)?.topic else @unreserved.feed_of(id)?.topic
+}
+
+pub spec fn Link.serves_nobody_twice(self) -> Bool {
+  every id: SubscriberId {
+    @reserved.lane_of(id) is none or @unreserved.feed_of(id) is none
+  }
+}
+
+pub spec fn Link.is_same_for(self, id: SubscriberId, before: Link) -> Bool {
+  identical(@reserved.lane_of(id), before.reserved.lane_of(id))
+    and @unreserved.feed_of(id) == before.unreserved.feed_of(id)
+}
+
 pub fn Link.carries(self, topic: Str) -> Bool {
+  claim result or every id: SubscriberId { @topic_of(id) != topic }
+
   @reserved.lanes.any(lane => lane.topic == topic)
     or @unreserved.feeds.any(feed => feed.topic == topic)
 }
 
 pub fn Link.idle_subscribers(self) -> List<SubscriberId> {
+  claim every id in result { @topic_of(id) is not none }
+
   var idle = List<SubscriberId>()
   for lane in @reserved.lanes {
     if lane.queue.is_empty() { idle.push(lane.subscriber) }
@@ -27,6 +47,9 @@ pub fn Link.idle_subscribers(self) -> List<SubscriberId> {
 }
 
 pub fn Link.remove(edit self, subscriber: SubscriberId) {
+  claim @topic_of(subscriber) is none
+  claim every id: SubscriberId { id == subscriber or @is_same_for(id, old self) }
+
   @reserved.remove(subscriber)
   @unreserved.remove(subscriber)
 }
@@ -36,13 +59,40 @@ pub fn Link.enqueue(edit self, topic: Str, frame: Frozen<Frame>) {
     lane.topic != topic or lane.allows(frame.size, @reserved.now)
   }
 
+  proved require @serves_nobody_twice()
+  claim @serves_nobody_twice()
+  claim every id: SubscriberId { @topic_of(id) == (old self).topic_of(id) }
+
   @reserved.enqueue(topic, frame)
   @unreserved.enqueue(topic, frame.value)
+}
+
+// Whether just these bytes have left the front of a subscriber's queue, and the rest are due when
+// they were.
+pub spec fn Link.has_sent(self, id: SubscriberId, bytes: [u8], before: Link) -> Bool {
+  if before.reserved.lane_of(id) is some(was) {
+    @reserved.lane_of(id) is some(lane)
+      and lane.is_remainder_of(was)
+      and bytes + lane.unsent() == was.unsent()
+  } else if before.unreserved.feed_of(id) is some(was) {
+    @unreserved.feed_of(id) is some(feed)
+      and feed.has_terms_of(was)
+      and bytes + feed.unsent == was.unsent
+  } else {
+    bytes.size == 0 and @topic_of(id) is none
+  }
 }
 
 // Starts the next tick, and returns all that it sends.
 pub fn Link.tick(edit self) -> List<Delivery> {
   proved require @reserved.now < 1 << 62
+  proved require @serves_nobody_twice()
+  claim @serves_nobody_twice()
+  claim every id: SubscriberId { @topic_of(id) == (old self).topic_of(id) }
+
+  claim is_one_each(result), every delivery in result { @topic_of(delivery.subscriber) is not none }
+  claim every id: SubscriberId { @has_sent(id, bytes_for(result, id), old self) }
+
   spec lanes = old @reserved.lanes
   claim total_size(result) <= @reserved.capacity
 
@@ -56,6 +106,15 @@ pub fn Link.tick(edit self) -> List<Delivery> {
   var deliveries = @reserved.tick()
   spare = @reserved.capacity - deliveries.sum(delivery => delivery.bytes.size)
   deliveries.append(@unreserved.send(spare))
+  prove every lane in lanes { (old self).reserved.lane_of(lane.subscriber) is not none }
+  prove every lane in lanes {
+    every feed in old @unreserved.feeds { lane.subscriber != feed.subscriber }
+  }
+
+  prove every at in lanes.size..deliveries.size {
+    deliveries[at].subscriber == (old @unreserved.feeds)[at - lanes.size].subscriber
+  }
+
   deliveries
 }
 

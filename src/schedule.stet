@@ -20,6 +20,19 @@ pub type Schedule {
   claim is_feasible(worst_cases(@lanes), @capacity)
   claim can_pay(@lanes, @capacity, @now)
 
+  claim has_one_lane_each(@lanes)
+
+spec fn has_one_lane_each(lanes: [Lane]) -> Bool {
+  every later in 0..lanes.size {
+    every earlier in 0..later { lanes[earlier].subscriber != lanes[later].subscriber }
+  }
+}
+
+pub spec fn Schedule.lane_of(self, id: SubscriberId) -> Lane? {
+  at = try @lanes.find_where(lane => lane.subscriber == id)
+  @lanes[at]
+}
+
 spec fn worst_cases(lanes: [Lane]) -> [Demand] { lanes.map(lane => lane.worst_case()) }
 
 spec fn total_owed(lanes: [Lane], now: Int, ticks: Int) -> Int {
@@ -77,6 +90,15 @@ pub fn Schedule.admit(
   declaration: Declaration,
   deadline: Span,
 ) -> Bool {
+  proved require @lane_of(subscriber) is none
+  claim every id: SubscriberId {
+    if result and id == subscriber {
+      @lane_of(id) is some(lane) and lane.topic == topic
+    } else {
+      identical(@lane_of(id), (old self).lane_of(id))
+    }
+  }
+
   claim result == (old self).has_room_for(demand.worst_case(declaration, deadline))
   claim if result {
     @lanes == old @lanes + [Lane.new(subscriber, topic, declaration, deadline)]
@@ -128,6 +150,10 @@ pub fn Schedule.tightest_deadline(self, declaration: Declaration) -> Span? {
 
 pub fn Schedule.remove(edit self, subscriber: SubscriberId) {
   claim @lanes == (old @lanes).filter(lane => lane.subscriber != subscriber)
+  claim @lane_of(subscriber) is none
+  claim every id: SubscriberId {
+    id == subscriber or identical(@lane_of(id), (old self).lane_of(id))
+  }
 
   proof fewer_lanes_fit(@lanes, subscriber, @capacity, @now)
   @lanes.retain(lane => lane.subscriber != subscriber)

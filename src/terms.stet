@@ -40,6 +40,19 @@ pub spec fn total_size(deliveries: [Delivery]) -> Int {
   deliveries.sum(delivery => delivery.bytes.size)
 }
 
+pub spec fn is_one_each(deliveries: [Delivery]) -> Bool {
+  every later in 0..deliveries.size {
+    every earlier in 0..later {
+      deliveries[earlier].subscriber != deliveries[later].subscriber
+    }
+  }
+}
+
+pub spec fn bytes_for(deliveries: [Delivery], id: SubscriberId) -> [u8] {
+  at = deliveries.find_where(delivery => delivery.subscriber == id) else return []
+  deliveries[at].bytes
+}
+
 // A publisher's promise: no payload over `largest` bytes, and no two less than `interval` apart.
 pub data Declaration { largest: PayloadSize, interval: Span }
 

@@ -6,24 +6,56 @@ const max_backlog = 256 << 10
 
 pub data Feed { subscriber: SubscriberId, topic: Name, unsent: List<u8> = [] }
 
+pub spec fn Feed.has_terms_of(self, other: Feed) -> Bool {
+  @subscriber == other.subscriber and @topic == other.topic
+}
+
 // The feed whose turn is next comes first.
 pub type Unreserved { pub readonly feeds: List<Feed> = [] }
+  claim every later in 0..@feeds.size {
+    every earlier in 0..later { @feeds[earlier].subscriber != @feeds[later].subscriber }
+  }
+
+pub spec fn Unreserved.feed_of(self, id: SubscriberId) -> Feed? {
+  at = try @feeds.find_where(feed => feed.subscriber == id)
+  @feeds[at]
+}
 
 pub fn Unreserved.new() -> Unreserved { Unreserved {} }
 
 pub spec fn backlog(feeds: [Feed]) -> Int { feeds.sum(feed => feed.unsent.size) }
 
 pub fn Unreserved.add(edit self, subscriber: SubscriberId, topic: Name) {
+  proved require @feed_of(subscriber) is none
+  claim @feed_of(subscriber) == Feed { subscriber, topic }
+  claim every id: SubscriberId { id == subscriber or @feed_of(id) == (old self).feed_of(id) }
+
   @feeds.push(Feed { subscriber, topic })
 }
 
 pub fn Unreserved.remove(edit self, subscriber: SubscriberId) {
+  claim @feed_of(subscriber) is none
+  claim every id: SubscriberId { id == subscriber or @feed_of(id) == (old self).feed_of(id) }
+
   @feeds.retain(feed => feed.subscriber != subscriber)
+}
+
+pub spec fn Unreserved.has_queued(self, topic: Str, frame: [u8], before: Unreserved) -> Bool {
+  @feeds.size == before.feeds.size and every at, was in before.feeds {
+    @feeds[at].has_terms_of(was)
+      and if was.topic == topic and was.unsent.size + frame.size <= 262_144 {
+        @feeds[at].unsent == was.unsent + frame
+      } else {
+        @feeds[at].unsent == was.unsent
+      }
+  }
 }
 
 // A feed that's too far behind misses the whole frame, which shows as a gap in its sequence
 // numbers.
 pub fn Unreserved.enqueue(edit self, topic: Str, frame: Frame) {
+  claim @has_queued(topic, frame, old self)
+
   for edit feed in @feeds {
     if feed.topic == topic and feed.unsent.size + frame.size <= max_backlog {
       feed.unsent.extend(frame)
@@ -31,13 +63,36 @@ pub fn Unreserved.enqueue(edit self, topic: Str, frame: Frame) {
   }
 }
 
+spec fn Feed.has_sent(self, delivery: Delivery, before: Feed) -> Bool {
+  @has_terms_of(before)
+    and delivery.subscriber == @subscriber
+    and delivery.bytes + @unsent == before.unsent
+}
+
+// The feeds at the front of the line have each had a delivery, and are now at the back.
+pub spec fn has_taken_turns(before: [Feed], deliveries: [Delivery], after: [Feed]) -> Bool {
+  served = deliveries.size
+  served <= before.size == after.size and every at, was in before {
+    if at < served {
+      after[at + before.size - served].has_sent(deliveries[at], was)
+    } else {
+      after[at - served] == was
+    }
+  }
+}
+
 // Each feed in turn takes all of the room that it can use, and then goes to the back of the line.
 pub fn Unreserved.send(edit self, room: Size) -> List<Delivery> {
   claim total_size(result) == min(room, backlog(old @feeds))
+  claim has_taken_turns(old @feeds, result, @feeds)
 
   var deliveries = List<Delivery>(), left = room, served: Size = 0
   while left > 0 and served < @feeds.size {
     invariant total_size(deliveries) == room - left == min(room, backlog((old @feeds)[..served]))
+    invariant deliveries.size == served <= @feeds.size == old @feeds.size
+    invariant every at, was in old @feeds {
+      if at < served { @feeds[at].has_sent(deliveries[at], was) } else { @feeds[at] == was }
+    }
 
     edit feed = @feeds[served]
     size = min(left, feed.unsent.size)

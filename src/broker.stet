@@ -1,15 +1,18 @@
 // The state that all connections share: the clock, the topics, the links and their subscribers.
 
+part lemmas/broker
+
 import tasks
 import ./demand
 import ./lane { Lane }
-import ./link { Link, LinkSetting }
+import ./link { Link, LinkSetting, subscribers_differ }
 import ./protocol
 import ./terms {
   Declaration, Name, Payload, PayloadSize, Span, SubscriberId, Tick, Delivery, bytes_for,
-  is_one_each, header_size,
+  is_one_each, total_size, header_size,
 }
 import ./topic { Topic, Violation }
+import ./unreserved { backlog }
 
 // These keep a tick and an admission check short. They're separate so that unreserved subscribers
 // can't crowd out reserved ones.
@@ -99,6 +102,10 @@ pub fn Broker.tick(edit self) {
     @subscriptions[id].has_had_tick(id, @links[was.link], was, (old @links)[was.link])
   }
 
+  claim every name, link in @links {
+    has_shared_room(link, @subscriptions, (old @links)[name], old @subscriptions)
+  }
+
   next = Tick.of(@now + 1) else panic("the ticks ran out")
   for name, edit link in @links {
     invariant every id: SubscriberId { @subscriptions.has(id) == (old @subscriptions).has(id) }
@@ -112,7 +119,25 @@ pub fn Broker.tick(edit self) {
 
     invariant every key, each in @links { serves_its_subscribers(each, key, @subscriptions) }
 
+    invariant every key, each in @links {
+      _rest.has(key) or has_shared_room(each, @subscriptions, (old @links)[key], old @subscriptions)
+    }
+
+    spec earlier = @subscriptions
     run_tick(edit link, proof_only(name), edit @subscriptions)
+    prove every key, was in old @links {
+      if key == name {
+        shares(was, @subscriptions, old @subscriptions) == shares(was, @subscriptions, earlier)
+      } else {
+        shares(was, @subscriptions, old @subscriptions) == shares(was, earlier, old @subscriptions)
+      }
+    } by {
+      if key == name {
+        same_shares(was, @subscriptions, old @subscriptions, @subscriptions, earlier)
+      } else {
+        same_shares(was, @subscriptions, old @subscriptions, earlier, old @subscriptions)
+      }
+    }
   }
 
   @now = next
@@ -132,10 +157,15 @@ fn run_tick(edit link: Link, name: ProofOnly<Text>, edit subscriptions: Subscrip
     }
   }
 
+  claim has_shared_room(link, subscriptions, old link, old subscriptions)
+
   deliveries = link.tick()
   spec ticked = link
   cut_off = hand_over(deliveries, edit subscriptions)
+  proof shares_add_up(old link, deliveries, old subscriptions, subscriptions, cut_off)
   for at, gone in cut_off {
+    invariant at > 0 or identical(link, ticked)
+    invariant link.reserved.capacity == ticked.reserved.capacity
     invariant link.reserved.now == ticked.reserved.now
     invariant has_no_new_lanes(link, old link)
     invariant every id: SubscriberId {
@@ -156,6 +186,35 @@ fn run_tick(edit link: Link, name: ProofOnly<Text>, edit subscriptions: Subscrip
       prove subscriptions[id].output.bytes[was.output.bytes.size..] == bytes
     }
   }
+}
+
+// How much each of a link's subscribers has had added to its output, or none if it was cut off.
+spec fn shares(link: Link, after: Subscriptions, before: Subscriptions) -> [Int?] {
+  link.subscribers().map(id => share(after.get(id), before.get(id)))
+}
+
+spec fn share(after: Subscription?, before: Subscription?) -> Int? {
+  if (try after).is_cut_off() { return none }
+  (try after).output.bytes.size - (try before).output.bytes.size
+}
+
+spec fn total_of(sizes: [Int?]) -> Int { sizes.sum(size => size else 0) }
+
+// A tick keeps within the link's capacity. Unless it cut someone off, reserved traffic took all
+// that it could, and unreserved traffic took all that it could of the rest.
+spec fn has_shared_room(
+  link: Link,
+  subscriptions: Subscriptions,
+  link_before: Link,
+  before: Subscriptions,
+) -> Bool {
+  capacity = link_before.reserved.capacity
+  sent = shares(link_before, subscriptions, before)
+  reserved = total_of(sent[..link_before.reserved.lanes.size])
+  is_full = (reserved == capacity or every lane in link.reserved.lanes { lane.queue.size == 0 })
+    and total_of(sent) == min(capacity, reserved + backlog(link_before.unreserved.feeds))
+
+  link.reserved.capacity == capacity and total_of(sent) <= capacity and (is_full or sent.has(none))
 }
 
 spec fn Subscription.has_had_tick(
@@ -233,19 +292,6 @@ spec fn Subscription.was_handed(self, bytes: [u8], before: Subscription) -> Bool
     } else {
       @output.state == before.output.state and @output.bytes == before.output.bytes + bytes
     }
-}
-
-proof fn next_delivery(deliveries: [Delivery], at: Int) {
-  require is_one_each(deliveries), 0 <= at < deliveries.size
-  claim bytes_for(deliveries[..at], deliveries[at].subscriber).size == 0
-  claim every id: SubscriberId {
-    bytes_for(deliveries[..at + 1], id)
-      == if id == deliveries[at].subscriber {
-        deliveries[at].bytes
-      } else {
-        bytes_for(deliveries[..at], id)
-      }
-  }
 }
 
 spec fn has_no_new_lanes(link: Link, before: Link) -> Bool {

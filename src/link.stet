@@ -13,9 +13,31 @@ pub spec fn Link.topic_of(self, id: SubscriberId) -> Name? {
   @reserved.lane_of(id)?.topic else @unreserved.feed_of(id)?.topic
 }
 
+// The reserved ones come first.
+pub spec fn Link.subscribers(self) -> [SubscriberId] {
+  claim every id in result { @topic_of(id) is not none }
+
+  @reserved.lanes.map(lane => lane.subscriber) + @unreserved.feeds.map(feed => feed.subscriber)
+}
+
 pub spec fn Link.serves_nobody_twice(self) -> Bool {
   every id: SubscriberId {
     @reserved.lane_of(id) is none or @unreserved.feed_of(id) is none
+  }
+}
+
+pub proof fn subscribers_differ(link: Link) {
+  spec ids = link.subscribers()
+
+  require link.serves_nobody_twice()
+
+  claim every later in 0..ids.size {
+    every earlier in 0..later { ids[earlier] != ids[later] }
+  }
+
+  prove every lane in link.reserved.lanes { link.reserved.lane_of(lane.subscriber) is not none }
+  prove every lane in link.reserved.lanes {
+    every feed in link.unreserved.feeds { lane.subscriber != feed.subscriber }
   }
 }
 
@@ -93,6 +115,9 @@ pub fn Link.tick(edit self) -> List<Delivery> {
   claim is_one_each(result), every delivery in result { @topic_of(delivery.subscriber) is not none }
   claim every id: SubscriberId { @has_sent(id, bytes_for(result, id), old self) }
 
+  claim result.size <= (old self).subscribers().size
+    and every at, delivery in result { delivery.subscriber == (old self).subscribers()[at] }
+
   spec lanes = old @reserved.lanes
   claim total_size(result) <= @reserved.capacity
 
@@ -106,15 +131,7 @@ pub fn Link.tick(edit self) -> List<Delivery> {
   var deliveries = @reserved.tick()
   spare = @reserved.capacity - deliveries.sum(delivery => delivery.bytes.size)
   deliveries.append(@unreserved.send(spare))
-  prove every lane in lanes { (old self).reserved.lane_of(lane.subscriber) is not none }
-  prove every lane in lanes {
-    every feed in old @unreserved.feeds { lane.subscriber != feed.subscriber }
-  }
-
-  prove every at in lanes.size..deliveries.size {
-    deliveries[at].subscriber == (old @unreserved.feeds)[at - lanes.size].subscriber
-  }
-
+  proof subscribers_differ(old self)
   deliveries
 }
 

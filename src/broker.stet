@@ -65,6 +65,35 @@ pub type Broker {
       and (subscription.is_cut_off() or @topics.has(subscription.topic))
   }
 
+  // Nothing else that the broker does can disturb a subscriber.
+  claim every method except [unsubscribe] { @keeps_subscriptions(old self) }
+  claim every method except [tick, publish] { @keeps_queues(old self) }
+  claim every method except [tick, take_output] { @keeps_outputs(old self) }
+
+spec fn Broker.keeps_subscriptions(self, before: Broker) -> Bool {
+  every id, was in before.subscriptions {
+    @subscriptions.get(id) is some(kept) and kept.topic == was.topic and kept.link == was.link
+  }
+}
+
+spec fn Broker.keeps_queues(self, before: Broker) -> Bool {
+  every id, was in before.subscriptions {
+    if @subscriptions.has(id) {
+      @links.get(was.link) is some(link)
+        and before.links.get(was.link) is some(earlier)
+        and link.is_same_for(id, earlier)
+    }
+  }
+}
+
+spec fn Broker.keeps_outputs(self, before: Broker) -> Bool {
+  every id, was in before.subscriptions {
+    if @subscriptions.get(id) is some(kept) {
+      kept.output.bytes == was.output.bytes and kept.is_cut_off() == was.is_cut_off()
+    }
+  }
+}
+
 spec fn Subscription.is_cut_off(self) -> Bool { @output.state is :cut_off }
 
 // Until it's cut off, each subscriber has one lane or feed, for the topic and on the link that it
@@ -184,6 +213,10 @@ spec fn Broker.can_promise(self, topic_name: Str, link_name: Str, deadline: Span
     and link.reserved.has_room_for(demand.worst_case(topic.declaration, deadline))
 }
 
+spec fn Broker.has_added(self, id: SubscriberId, topic: Name, link: Name, before: Broker) -> Bool {
+  not before.subscriptions.has(id) and @subscriptions.get(id) == Subscription { topic, link }
+}
+
 pub fn Broker.reserve(edit self, topic: Name, link_name: Name, deadline: Span) -> SubscribeReply {
   claim match result {
     :subscribed(id) => @links[link_name].reserved.lanes
@@ -195,6 +228,8 @@ pub fn Broker.reserve(edit self, topic: Name, link_name: Name, deadline: Span) -
   }
 
   claim (result is :subscribed(_)) == (old self).can_promise(topic, link_name, deadline)
+
+  claim if result is :subscribed(id) { @has_added(id, topic, link_name, old self) }
 
   declaration = @topics.get(topic)?.declaration else return :refused(:unknown_topic)
   edit link = @links.get(link_name) else return :refused(:unknown_link)
@@ -212,6 +247,16 @@ pub fn Broker.reserve(edit self, topic: Name, link_name: Name, deadline: Span) -
 }
 
 pub fn Broker.subscribe_unreserved(edit self, topic: Name, link_name: Name) -> SubscribeReply {
+  claim if result is :subscribed(id) {
+    @has_added(id, topic, link_name, old self)
+      and @links[link_name].unreserved.feed_of(id)?.unsent.size == 0
+  }
+
+  claim (result is :subscribed(_))
+    == (@topics.has(topic)
+      and (old @links).get(link_name) is some(was)
+      and was.unreserved.feeds.size < max_feeds_per_link)
+
   if not @topics.has(topic) { return :refused(:unknown_topic) }
   edit link = @links.get(link_name) else return :refused(:unknown_link)
   if link.unreserved.feeds.size >= max_feeds_per_link { return :refused(:full) }
@@ -232,24 +277,45 @@ pub fn Broker.has_output(self, id: SubscriberId) -> Bool {
 }
 
 pub fn Broker.take_output(edit self, id: SubscriberId) -> Output {
+  claim result == (old @subscriptions)[id].output
+  claim @subscriptions[id].output == Output { state: result.state }
+  claim every other, was in old @subscriptions { other == id or @subscriptions.get(other) == was }
+
   edit subscription = @subscriptions.get(id) else panic("a subscription lasts as long as its task")
   Output { bytes: replace(edit subscription.output.bytes, []), state: subscription.output.state }
 }
 
 // For a shutdown: ends the stream of each subscriber that has nothing left to be sent.
 pub fn Broker.finish_idle_streams(edit self) {
+  claim every id, was in old @subscriptions {
+    @subscriptions[id] == was or @links[was.link].is_idle(id)
+  }
+
   for _, link in @links {
+    invariant every other, was in old @subscriptions {
+      @subscriptions.get(other) == was or @links[was.link].is_idle(other)
+    }
+
     for id in link.idle_subscribers() {
-      edit subscription = @subscriptions.get(id) else panic("a link only has current subscribers")
-      subscription.output.state = :finished
+      invariant every other, was in old @subscriptions {
+        @subscriptions.get(other) == was or @links[was.link].is_idle(other)
+      }
+
+      prove link.topic_of(id) is not none
+      @subscriptions[id].output.state = :finished
       output_ready(id).wake_all()
     }
   }
 }
 
 pub fn Broker.unsubscribe(edit self, id: SubscriberId) {
+  // Its room is given back, and everyone else keeps their subscription, their output and their
+  // queue.
+  claim not @subscriptions.has(id) and every _, link in @links { link.topic_of(id) is none }
+  claim every other, was in old @subscriptions { other == id or @subscriptions.get(other) == was }
+  claim @keeps_queues(old self)
+
   subscription = @subscriptions.swap_remove(id) else return
-  edit link = @links.get(subscription.link) else panic("links are never removed")
-  link.remove(id)
+  @links[subscription.link].remove(id)
   @forget_if_unused(subscription.topic)
 }

@@ -53,8 +53,12 @@ pub fn Link.carries(self, topic: Str) -> Bool {
     or @unreserved.feeds.any(feed => feed.topic == topic)
 }
 
+pub spec fn Link.is_idle(self, id: SubscriberId) -> Bool {
+  @reserved.lane_of(id)?.queue.size == 0 or @unreserved.feed_of(id)?.unsent.size == 0
+}
+
 pub fn Link.idle_subscribers(self) -> List<SubscriberId> {
-  claim every id in result { @topic_of(id) is not none }
+  claim every id in result { @is_idle(id) }
 
   var idle = List<SubscriberId>()
   for lane in @reserved.lanes {

@@ -70,6 +70,26 @@ pub type Broker {
   claim every method except [tick, publish] { @keeps_queues(old self) }
   claim every method except [tick, take_output] { @keeps_outputs(old self) }
 
+  // Only a message moves a topic on, and only its publisher can give it up.
+  claim every method except [publish] { @keeps_topics_as_they_are(old self) }
+  claim every method except [remove_publisher] { @keeps_publishers(old self) }
+
+spec fn Broker.keeps_topics_as_they_are(self, before: Broker) -> Bool {
+  every name, was in before.topics {
+    if @topics.get(name) is some(kept) {
+      kept.declaration == was.declaration
+        and kept.next_allowed == was.next_allowed
+        and kept.next_sequence == was.next_sequence
+    }
+  }
+}
+
+spec fn Broker.keeps_publishers(self, before: Broker) -> Bool {
+  every name, was in before.topics {
+    not was.has_publisher or @topics.get(name)?.has_publisher == true
+  }
+}
+
 spec fn Broker.keeps_subscriptions(self, before: Broker) -> Bool {
   every id, was in before.subscriptions {
     @subscriptions.get(id) is some(kept) and kept.topic == was.topic and kept.link == was.link
@@ -130,6 +150,10 @@ pub type DeclareReply = declared | taken | mismatch(Declaration)
 // A topic has one publisher at a time, so nobody can use up another's allowance. One that outlived
 // its publisher still has subscribers, who were promised its terms.
 pub fn Broker.declare(edit self, name: Name, declaration: Declaration) -> DeclareReply {
+  claim if result is :declared {
+    @topics[name].declaration == declaration and @topics[name].has_publisher
+  }
+
   if edit @topics.get(name) is some(topic) {
     if topic.has_publisher { return :taken }
     if topic.declaration != declaration { return :mismatch(topic.declaration) }
@@ -175,11 +199,21 @@ pub fn Broker.publish(edit self, name: Str, payload: Payload) -> PublishReply {
     tick == @now and @topics[name].next_allowed == tick + (old @topics)[name].declaration.interval
   }
 
-  // An accepted message joins each of its topic's lanes, and no others.
+  // It takes the next sequence number, and uses up nothing of another topic's.
+  claim if result is :accepted(_) {
+    @topics[name].next_sequence == (old @topics)[name].next_sequence +% 1
+  }
+
+  claim @topics[name].declaration == (old @topics)[name].declaration
+  claim every other, was in old @topics { other == name or @topics.get(other) == was }
+
+  // An accepted message joins each of its topic's lanes, and its feeds that have room, and no
+  // others.
   claim if result is :accepted(_) {
     spec frame = Frozen.of(protocol.encode_frame((old @topics)[name].next_sequence, @now, payload))
     every link_name, link in @links {
       link.reserved.has_queued(name, frame, (old @links)[link_name].reserved)
+        and link.unreserved.has_queued(name, frame.value, (old @links)[link_name].unreserved)
     }
   }
 
@@ -193,6 +227,8 @@ pub fn Broker.publish(edit self, name: Str, payload: Payload) -> PublishReply {
 }
 
 pub fn Broker.remove_publisher(edit self, name: Str) {
+  claim every other, was in old @topics { other == name or @topics.get(other) == was }
+
   if edit @topics.get(name) is some(topic) { topic.has_publisher = false }
   @forget_if_unused(name)
 }

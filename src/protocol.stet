@@ -34,6 +34,8 @@ fn parse_span(word: Str) -> Span? { Span.of(try word.parse_digits(10)) }
 
 pub fn encode_frame(sequence: u32, accepted_at: Tick, payload: Payload) -> Frame {
   claim result.size == header_size + payload.size and result[header_size..] == payload
+  claim big_endian(result[..4]) == payload.size and big_endian(result[4..8]) == sequence
+  claim big_endian(result[8..12]) == accepted_at % (1 << 32)
 
   var frame = List<u8>()
   frame.put_be32(u32(payload.size))

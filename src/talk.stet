@@ -85,6 +85,10 @@ fn has_memory_to_publish(topic: Str, size: PayloadSize) -> Bool {
 }
 
 fn publish(topic: Str, payload: Payload) -> Text {
+  // A publisher is told `ok` just when its message was accepted.
+  claim result.starts_with("ok") == (Hub.publish(topic, payload) returned :accepted(_))
+  claim Hub.publish.calls.size <= 1
+
   if not has_memory_to_publish(topic, payload.size) { return "refused full\n" }
   match Hub.publish(topic, payload) {
     :accepted(tick) => "ok {tick}\n"
@@ -106,6 +110,20 @@ fn describe(refusal: Refusal) -> Text {
 // After the `ok`, nothing is written but what the ticks send. A subscriber leaves by closing its
 // connection, or by sending anything at all.
 fn stream(edit connection: Connection, take subscriber: Subscriber) {
+  // It takes only its own output, and writes each piece once before it takes the next.
+  claim before Hub.take_output(id) {
+    id == subscriber.id and Connection.send.calls.size == Hub.take_output.calls.size + 1
+  }
+
+  claim before Connection.send(_, _) { Connection.send.calls.size == Hub.take_output.calls.size }
+  claim before Connection.send(_, bytes) {
+    if Connection.send called {
+      last Hub.take_output returned taken and bytes == taken.bytes
+    } else {
+      bytes == "ok\n"
+    }
+  }
+
   id = subscriber.id
   connection.send("ok\n")
 

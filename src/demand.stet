@@ -69,6 +69,7 @@ fn sorted_fit(demands: [Demand], capacity: Capacity) -> Bool {
   supply = capacity * parts_per_byte
   var ticks: Delay = 0, due = 0, rate = 0
   for at, demand in demands {
+    // The loop stops at the first excess, which is why these sums stay small.
     invariant 0 <= rate <= supply and 0 <= due <= supply * ticks
     invariant rate == total_rate(demands[..at]) and due == total_due(demands[..at], ticks)
 

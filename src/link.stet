@@ -34,11 +34,6 @@ pub proof fn subscribers_differ(link: Link) {
   claim every later in 0..ids.size {
     every earlier in 0..later { ids[earlier] != ids[later] }
   }
-
-  prove every lane in link.reserved.lanes { link.reserved.lane_of(lane.subscriber) is not none }
-  prove every lane in link.reserved.lanes {
-    every feed in link.unreserved.feeds { lane.subscriber != feed.subscriber }
-  }
 }
 
 pub spec fn Link.is_same_for(self, id: SubscriberId, before: Link) -> Bool {

@@ -90,6 +90,8 @@ pub fn Unreserved.send(edit self, room: Size) -> List<Delivery> {
   while left > 0 and served < @feeds.size {
     invariant total_size(deliveries) == room - left == min(room, backlog((old @feeds)[..served]))
     invariant deliveries.size == served <= @feeds.size == old @feeds.size
+
+    // The line keeps its order until the loop is over.
     invariant every at, was in old @feeds {
       if at < served { @feeds[at].has_sent(deliveries[at], was) } else { @feeds[at] == was }
     }

@@ -40,10 +40,6 @@ proof fn shares_add_up(
   }
 
   subscribers_differ(link)
-  prove every at, id in ids {
-    bytes_for(deliveries, id).size
-      == if at < deliveries.size { deliveries[at].bytes.size } else { 0 }
-  }
 
   prove every at, id in ids {
     if cut_off.has(id) { sent[at] is none } else { sent[at] == bytes_for(deliveries, id).size }

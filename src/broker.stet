@@ -8,8 +8,8 @@ import ./lane { Lane }
 import ./link { Link, LinkSetting, subscribers_differ }
 import ./protocol
 import ./terms {
-  Declaration, Name, Payload, PayloadSize, Span, SubscriberId, Tick, Delivery, bytes_for,
-  is_one_each, total_size, header_size,
+  Declaration, Delivery, Name, Payload, PayloadSize, Span, SubscriberId, Tick, bytes_for,
+  header_size, is_one_each, total_size,
 }
 import ./topic { Topic, Violation }
 import ./unreserved { backlog }
@@ -73,6 +73,12 @@ pub type Broker {
   // Only a message moves a topic on, and only its publisher can give it up.
   claim every method except [publish] { @keeps_topics_as_they_are(old self) }
   claim every method except [remove_publisher] { @keeps_publishers(old self) }
+
+  claim every method { @keeps_capacities(old self) }
+
+spec fn Broker.keeps_capacities(self, before: Broker) -> Bool {
+  every name, was in before.links { @links.get(name)?.reserved.capacity == was.reserved.capacity }
+}
 
 spec fn Broker.keeps_topics_as_they_are(self, before: Broker) -> Bool {
   every name, was in before.topics {
@@ -140,6 +146,12 @@ spec fn is_policed(link: Link, topics: Map<Text, Topic>) -> Bool {
 }
 
 pub fn Broker.new(settings: [LinkSetting]) -> Broker {
+  claim every name, link in result.links {
+    any setting in settings {
+      setting.name == name and setting.capacity == link.reserved.capacity
+    }
+  }
+
   Broker { links: Map.of(settings, setting => (setting.name, Link.new(setting.capacity))) }
 }
 

@@ -260,6 +260,20 @@ test "a subscriber may wait in silence, and a shutdown first sends it what was a
   })
 }
 
+test "a message that arrives after a shutdown has dismissed its subscriber is refused" {
+  with_server(() => {
+    expect send("rig", "declare strain 8 1\n") == "ok\n"
+    expect send("desk", "subscribe strain radio {each("1", "")}\n") == "ok\n"
+    expect send("rig", "publish 5\n17") == ""
+
+    _ = tasks.all(send_sigterm, () => {
+      rest = write_bytes_until("desk", [], 1s, _ => false)
+      expect rest.bytes().is_empty() and rest.is_closed()
+      expect send("rig", ".25\n") == "refused closing\n"
+    })
+  })
+}
+
 test "a subscriber that's briefly behind catches up, and keeps its subscription" {
   with_server(() => {
     expect send("camera", "declare video 60000 1\n") == "ok\n"

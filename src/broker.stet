@@ -65,6 +65,11 @@ pub type Broker {
       and (subscription.is_cut_off() or @topics.has(subscription.topic))
   }
 
+  // A stream that the broker has ended is complete: no accepted message is waiting for it.
+  claim every id, subscription in @subscriptions {
+    subscription.output.state is not :finished or @links[subscription.link].is_idle(id)
+  }
+
   // Nothing else that the broker does can disturb a subscriber.
   claim every method except [unsubscribe] { @keeps_subscriptions(old self) }
   claim every method except [tick, publish] { @keeps_queues(old self) }

@@ -42,4 +42,5 @@
   memory limit (`STET_MEMORY`, or else the machine's). That uses up none of its publisher's allowance.
  declared nor subscribed is closed after a minute of silence, as is one
   that stops for a minute partway through a command.
-- On SIGTERM, ticks go on for up to two seconds to send what was accepted. The rest is lost.
+- On SIGTERM, ticks go on for up to two seconds to send what was accepted. The rest is lost. New
+  messages are refused from the first of those ticks.

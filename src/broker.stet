@@ -54,6 +54,7 @@ pub type Broker {
   topics: Map<Text, Topic> = Map(),
   subscriptions: Subscriptions = Map(),
   subscribers_so_far: Int = 0,
+  is_closing: Bool = false,  // A shutdown has begun to end the streams.
 }
   claim every _, link in @links { link.reserved.now == @now and is_policed(link, @topics) }
   claim every name, link in @links { serves_its_subscribers(link, name, @subscriptions) }
@@ -67,7 +68,8 @@ pub type Broker {
 
   // A stream that the broker has ended is complete: no accepted message is waiting for it.
   claim every id, subscription in @subscriptions {
-    subscription.output.state is not :finished or @links[subscription.link].is_idle(id)
+    subscription.output.state is not :finished
+      or (@is_closing and @links[subscription.link].is_idle(id))
   }
 
   // Nothing else that the broker does can disturb a subscriber.
@@ -80,6 +82,7 @@ pub type Broker {
   claim every method except [remove_publisher] { @keeps_publishers(old self) }
 
   claim every method { @keeps_capacities(old self) }
+  claim every method except [finish_idle_streams] { @is_closing == old @is_closing }
 
 spec fn Broker.keeps_capacities(self, before: Broker) -> Bool {
   every name, was in before.links { @links.get(name)?.reserved.capacity == was.reserved.capacity }
@@ -151,6 +154,7 @@ spec fn is_policed(link: Link, topics: Map<Text, Topic>) -> Bool {
 }
 
 pub fn Broker.new(settings: [LinkSetting]) -> Broker {
+  claim not result.is_closing
   claim every name, link in result.links {
     any setting in settings {
       setting.name == name and setting.capacity == link.reserved.capacity
@@ -202,14 +206,17 @@ pub fn Broker.memory_to_publish(self, topic: Str, size: PayloadSize) -> Int {
 // The same for any message, without a search. A mebibyte covers a subscriber's fullest buffers.
 pub fn Broker.memory_to_publish_anything(self) -> Int { @subscriptions.size * (1 << 20) }
 
-pub type PublishReply = accepted(Tick) | refused(Violation)
+pub type PublishReply = accepted(Tick) | refused(Violation) | closing
 
 pub fn Broker.publish(edit self, name: Str, payload: Payload) -> PublishReply {
-  // A message is accepted just when it obeys its declaration, and one that doesn't changes nothing.
+  // Until a shutdown, a message is accepted just when it obeys its declaration. One that isn't
+  // accepted changes nothing.
   claim old @topics.get(name) is some(terms)
     and (result is :accepted(_))
-      == (payload.size <= terms.declaration.largest and @now >= terms.next_allowed)
-  claim if result is :refused(_) { identical(self, old self) }
+      == (payload.size <= terms.declaration.largest
+        and @now >= terms.next_allowed
+        and not @is_closing)
+  claim if result is not :accepted(_) { identical(self, old self) }
 
   // The next one is allowed exactly one interval later.
   claim if result is :accepted(tick) {
@@ -236,6 +243,7 @@ pub fn Broker.publish(edit self, name: Str, payload: Payload) -> PublishReply {
 
   edit topic = @topics.get(name) else panic("a topic lasts as long as its publisher")
   if topic.violation(payload.size, @now) is some(violation) { return :refused(violation) }
+  if @is_closing { return :closing }
 
   frame = Frozen.of(protocol.encode_frame(topic.next_sequence, @now, payload))
   topic.record_message(@now)
@@ -338,12 +346,15 @@ pub fn Broker.take_output(edit self, id: SubscriberId) -> Output {
   Output { bytes: replace(edit subscription.output.bytes, []), state: subscription.output.state }
 }
 
-// For a shutdown: ends the stream of each subscriber that has nothing left to be sent.
+// For a shutdown: ends the stream of each subscriber that has nothing left to be sent. No message
+// is accepted from then on, since its subscribers may be gone.
 pub fn Broker.finish_idle_streams(edit self) {
+  claim @is_closing
   claim every id, was in old @subscriptions {
     @subscriptions[id] == was or @links[was.link].is_idle(id)
   }
 
+  @is_closing = true
   for _, link in @links {
     invariant every other, was in old @subscriptions {
       @subscriptions.get(other) == was or @links[was.link].is_idle(other)

@@ -94,6 +94,7 @@ fn publish(topic: Str, payload: Payload) -> Text {
     :accepted(tick) => "ok {tick}\n"
     :refused(:too_large) => "refused too_large\n"
     :refused(:too_soon(allowed_at)) => "refused too_soon {allowed_at}\n"
+    :closing => "refused closing\n"
   }
 }
 

@@ -39,16 +39,25 @@ fn try_publish(connection: net.Conn, payload: [u8]) -> Text {
   ask(connection, concat(["publish {payload.size}\n", payload, "\n"]))
 }
 
-// Returns the tick in which the message was accepted.
-fn publish(connection: net.Conn, payload: [u8]) -> Int {
-  reply = try_publish(connection, payload)
+fn tick_of(reply: Str) -> Int {
   reply.strip_prefix("ok ")?.to_int() else panic("a message got `{reply}`")
 }
 
-fn check_first_frame(connection: net.Conn, tick: Int, payload: [u8]) {
-  expected =
-    concat([u32(payload.size).be_bytes(), u32(0).be_bytes(), u32(tick).be_bytes(), payload])
+// Returns the tick in which the message was accepted.
+fn publish(connection: net.Conn, payload: [u8]) -> Int { tick_of(try_publish(connection, payload)) }
+
+fn check_frames(connection: net.Conn, ticks: [Int], payload: [u8]) {
+  var expected = List<u8>()
+  for sequence, tick in ticks {
+    header = concat([u32(payload.size).be_bytes(), u32(sequence).be_bytes(), u32(tick).be_bytes()])
+    expected.extend(concat([header, payload]))
+  }
+
   if read_bytes(connection, expected.size) != expected { panic("a frame was damaged") }
+}
+
+fn check_first_frame(connection: net.Conn, tick: Int, payload: [u8]) {
+  check_frames(connection, [tick], payload)
 }
 
 fn check_fullest_link(port: net.Port) {
@@ -107,6 +116,39 @@ fn check_sent_backlogs_are_freed(port: net.Port) {
   }
 }
 
+data Camera { connection: net.Conn, screens: List<net.Conn>, accepted_at: List<Int> = [] }
+
+// Nobody reads until the end, nor falls far enough behind to be cut off. Each message's copies
+// would fit by themselves, but not all of them together.
+fn check_accepted_messages_fit_in_memory(port: net.Port) {
+  interval = 35
+  var cameras = List<Camera>()
+  for number in 0..5 {
+    connection = open(port, "declare video-{number} {largest} {interval}")
+    var screens = List<net.Conn>()
+    for _ in 0..100 {
+      screens.push(open(port, "subscribe video-{number} cable 1000"))
+    }
+
+    cameras.push(Camera { connection, screens })
+  }
+
+  picture = List.filled(largest, u8('x'))
+  for _ in 0..10 {  // TCP holds about the first six.
+    for edit camera in cameras {
+      reply = try_publish(camera.connection, picture)
+      if reply != "refused full" { camera.accepted_at.push(tick_of(reply)) }
+    }
+
+    for _ in 0..interval { wait_for_next_tick(cameras[0].connection) }
+  }
+
+  if cameras[0].accepted_at.is_empty() { panic("a message that fitted was refused") }
+  for camera in cameras {
+    for screen in camera.screens { check_frames(screen, camera.accepted_at, picture) }
+  }
+}
+
 fn with_broker<E>(port: net.Port, memory: Str, run_checks: fn() fails E) {
   program = Env.get("PROGRAM") else panic("PROGRAM isn't set")
   arguments: List<Text> = [
@@ -138,4 +180,5 @@ fn main() {
 
   with_broker(port, memory: "64M", () => check_backlogs_fit_in_memory(port))
   with_broker(port, memory: "64M", () => check_sent_backlogs_are_freed(port))
+  with_broker(port, memory: "64M", () => check_accepted_messages_fit_in_memory(port))
 }

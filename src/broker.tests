@@ -25,6 +25,10 @@ data Desk {
   promises: List<Promise> = [],
 }
 
+fn Desk.promised_size(self) -> Int {
+  if @deadline is none { 0 } else { @expected.size - @received }
+}
+
 type Rig {
   broker: Broker,
   links: List<LinkSetting>,
@@ -86,6 +90,7 @@ fn Rig.publish(edit self, at: Size) {
   size = if @rng.below(4) == 0 { @rng.below(sensor.largest + 3) } else { sensor.largest }
   payload = List.filled_by(size, _ => u8(@rng.below(256)))
   is_rested = if sensor.last_sent is some(last) { @now - last >= sensor.interval } else { true }
+  memory = @broker.memory_to_publish(sensor.name, size)
   reply = @broker.publish(sensor.name, payload)
   if size > sensor.largest or not is_rested {
     expect reply is :refused(_)
@@ -103,6 +108,9 @@ fn Rig.publish(edit self, at: Size) {
       desk.promises.push(Promise { tick: @now + ticks, size: desk.expected.size })
     }
   }
+
+  // The memory that was asked for covers every byte that's been promised and not yet sent.
+  expect memory >= @desks.sum(desk => desk.promised_size())
 }
 
 fn Rig.tick(edit self) {

@@ -38,8 +38,9 @@
   more than 256 KiB behind, and sees a gap in its sequence numbers.
 - A subscriber that leaves more than 256 KiB unread beyond what TCP holds, or blocks a write for a
   minute, is disconnected and loses its reservation.
-- A message gets `refused full` if its subscribers' copies could take the broker past 70% of its
-  memory limit (`STET_MEMORY`, or else the machine's). That uses up none of its publisher's allowance.
+- A message gets `refused full` if its subscribers' copies, and those still to be made of every queued
+  message, could take the broker past 70% of its memory limit (`STET_MEMORY`, or else the machine's).
+  That uses up none of its publisher's allowance.
  declared nor subscribed is closed after a minute of silence, as is one
   that stops for a minute partway through a command.
 - On SIGTERM, ticks go on for up to two seconds to send what was accepted. The rest is lost. New

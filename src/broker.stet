@@ -186,25 +186,36 @@ pub fn Broker.declare(edit self, name: Name, declaration: Declaration) -> Declar
   :declared
 }
 
-// About the most that one message can add. Each subscriber gets a copy of it, and the buffers of
-// one that's behind may double to make room for that.
+// About the most that the broker can grow if it accepts one more message. Each subscriber gets a
+// copy of it, and the buffers of one that's behind may double to make room for that. What's already
+// queued, on any topic, has yet to be copied to an output too.
 pub fn Broker.memory_to_publish(self, topic: Str, size: PayloadSize) -> Int {
-  var total: i128 = 0
+  frame_size = header_size + size
+  var total = 0
   for _, subscription in @subscriptions {
-    if subscription.topic == topic { total += header_size + size + subscription.output.bytes.size }
+    if subscription.topic == topic { add(edit total, frame_size + subscription.output.bytes.size) }
   }
 
   for _, link in @links {
+    for lane in link.reserved.lanes { add(edit total, lane.unsent_size) }
     for feed in link.unreserved.feeds {
-      if feed.topic == topic { total += feed.unsent.size }
+      add(edit total, feed.unsent.size)
+
+      // Unlike a lane, a feed queues a copy of its own.
+      if feed.topic == topic { add(edit total, frame_size + feed.unsent.size) }
     }
   }
 
-  Int.of(total) else panic("the buffers are all in memory")
+  total
 }
 
-// The same for any message, without a search. A mebibyte covers a subscriber's fullest buffers.
-pub fn Broker.memory_to_publish_anything(self) -> Int { @subscriptions.size * (1 << 20) }
+fn add(edit total: Int, bytes: Int) {
+  total = total.checked_add(bytes) else panic("the buffers are all in memory")
+}
+
+// The same for any message, without a search. This covers each subscriber's fullest backlog and
+// output, and the output before, which it may still be writing.
+pub fn Broker.memory_to_publish_anything(self) -> Int { @subscriptions.size * (3 << 20) }
 
 pub type PublishReply = accepted(Tick) | refused(Violation) | closing
 

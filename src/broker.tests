@@ -25,10 +25,6 @@ data Desk {
   promises: List<Promise> = [],
 }
 
-fn Desk.promised_size(self) -> Int {
-  if @deadline is none { 0 } else { @expected.size - @received }
-}
-
 type Rig {
   broker: Broker,
   links: List<LinkSetting>,
@@ -109,8 +105,8 @@ fn Rig.publish(edit self, at: Size) {
     }
   }
 
-  // The memory that was asked for covers every byte that's been promised and not yet sent.
-  expect memory >= @desks.sum(desk => desk.promised_size())
+  // The memory that was asked for covers every byte that's been accepted and not yet sent.
+  expect memory >= @desks.sum(desk => desk.expected.size - desk.received)
 }
 
 fn Rig.tick(edit self) {
@@ -257,12 +253,14 @@ test "a message needs memory for each copy, and for its subscribers' buffers to 
   _ = broker.declare("log", Declaration { largest: 88, interval: 1 })
   _ = broker.subscribe("log", "radio", 1)
   _ = broker.subscribe("log", "radio", none)
-  expect broker.memory_to_publish("log", 88) == 200
+  expect broker.memory_to_publish("log", 88) == 300
 
+  // The outputs now hold 100 and 30 bytes, and the unreserved one has 70 more queued.
   broker.publish_and_tick("log", 100)
-  expect broker.memory_to_publish("log", 88) == 400
-  expect broker.memory_to_publish("strain", 88) == 0
+  expect broker.memory_to_publish("log", 88) == 300 + (100 + 30 + 70) + 70
+  expect broker.memory_to_publish("strain", 88) == 70
 
-  // At worst, each has a full backlog, an output that's about to be cut off, and the largest frame.
-  expect broker.memory_to_publish_anything() >= 2 * (262_144 + 262_144 + 65_548)
+  // At worst, each has a full backlog, and two outputs that the widest link's tick took over the
+  // limit.
+  expect broker.memory_to_publish_anything() >= 2 * (262_144 + 2 * (262_144 + 1_000_000))
 }

@@ -15,7 +15,9 @@ pub type Lane {
   pub readonly next_allowed: Int = 0,  // the first tick in which another message may arrive
   pub readonly queue: Deque<Message> = Deque(),
   pub readonly sent: Size = 0,  // how many bytes of the first message have left
+  pub readonly unsent_size: Int = 0,
 }
+  claim @unsent_size == @queue.items().sum(message => message.frame.size) - @sent
   claim if @queue.size == 0 { @sent == 0 } else { @sent < @queue[0].frame.size }
 
   // What's queued obeyed the declaration, in its size and in its spacing.
@@ -124,6 +126,7 @@ pub fn Lane.enqueue(edit self, frame: Frozen<Frame>, now: Tick) {
     @owed(now, horizon.ticks) <= (old self).owed(now, horizon.ticks)
   }
 
+  @unsent_size = @unsent_size.checked_add(frame.size) else panic("the queue is all in memory")
   @queue.push_back(Message { frame, due: now + @deadline })
   @next_allowed = now + @declaration.interval
 }
@@ -140,6 +143,7 @@ pub fn Lane.send(edit self, room: Size, edit output: List<u8>) -> Size {
   size = min(room, frame.size - @sent)
   output.extend(frame[@sent..@sent + size])
   @sent += size
+  @unsent_size -= size
   if @sent == frame.size {
     @queue.pop_front()
     @sent = 0

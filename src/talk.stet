@@ -1,5 +1,6 @@
 // Handles one connection: it answers commands, until one makes it a subscriber's stream of frames.
 import net
+import runtime
 import tasks
 import server/config
 import server/listener { Connection }
@@ -78,10 +79,18 @@ fn read_payload(edit connection: Connection, size: PayloadSize) -> Payload {
   payload
 }
 
+// `has_memory_for_growth` leaves out what connections hold, such as the output of a blocked write.
+fn has_memory_for(bytes: Int) -> Bool {
+  if not config.has_memory_for_growth(bytes) { return false }
+  limit = runtime.read(:memory_limit) else return true
+  used = runtime.read(:memory) else return true
+  i128(used) + bytes <= limit / 100 * 70
+}
+
 // The first test is only for speed.
 fn has_memory_to_publish(topic: Str, size: PayloadSize) -> Bool {
-  config.has_memory_for_growth(Hub.memory_to_publish_anything())
-    or config.has_memory_for_growth(Hub.memory_to_publish(topic, size))
+  has_memory_for(Hub.memory_to_publish_anything())
+    or has_memory_for(Hub.memory_to_publish(topic, size))
 }
 
 fn publish(topic: Str, payload: Payload) -> Text {

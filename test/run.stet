@@ -104,7 +104,7 @@ fn check_backlogs_fit_in_memory(port: net.Port) {
   check_first_frame(desk, publish(rig, "17.25"), "17.25")
 }
 
-// There's memory for one round of copies, but not for two.
+// There's memory for a message's copies, but not if the last one's are still held.
 fn check_sent_backlogs_are_freed(port: net.Port) {
   camera = open(port, "declare video {largest} 1")
   var screens = List<net.Conn>()
@@ -179,6 +179,6 @@ fn main() {
   })
 
   with_broker(port, memory: "64M", () => check_backlogs_fit_in_memory(port))
-  with_broker(port, memory: "64M", () => check_sent_backlogs_are_freed(port))
+  with_broker(port, memory: "96M", () => check_sent_backlogs_are_freed(port))
   with_broker(port, memory: "64M", () => check_accepted_messages_fit_in_memory(port))
 }

@@ -299,6 +299,13 @@ pub fn Broker.reserve(edit self, topic: Name, link_name: Name, deadline: Span) -
     :refused(_) => every other: Span { not @can_promise(topic, link_name, other) }
   }
 
+  // The deadline that's kept is the one that was asked for, and it's sent nothing from before.
+  claim if result is :subscribed(id) {
+    @links[link_name].reserved.lane_of(id) is some(lane)
+      and lane.deadline == deadline
+      and lane.queue.size == 0
+  }
+
   claim (result is :subscribed(_)) == (old self).can_promise(topic, link_name, deadline)
 
   claim if result is :subscribed(id) { @has_added(id, topic, link_name, old self) }

@@ -171,6 +171,13 @@ pub type DeclareReply = declared | taken | mismatch(Declaration)
 // A topic has one publisher at a time, so nobody can use up another's allowance. One that outlived
 // its publisher still has subscribers, who were promised its terms.
 pub fn Broker.declare(edit self, name: Name, declaration: Declaration) -> DeclareReply {
+  claim match (old @topics).get(name) {
+    some(was) if was.has_publisher => result is :taken
+    some(was) if was.declaration != declaration => result == :mismatch(was.declaration)
+    else => result is :declared
+  }
+
+  claim result is :declared or identical(self, old self)
   claim if result is :declared {
     @topics[name].declaration == declaration and @topics[name].has_publisher
   }
@@ -263,6 +270,7 @@ pub fn Broker.publish(edit self, name: Str, payload: Payload) -> PublishReply {
 }
 
 pub fn Broker.remove_publisher(edit self, name: Str) {
+  claim @topics.get(name)?.has_publisher != true
   claim every other, was in old @topics { other == name or @topics.get(other) == was }
 
   if edit @topics.get(name) is some(topic) { topic.has_publisher = false }

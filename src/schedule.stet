@@ -58,6 +58,27 @@ pub spec fn Schedule.has_room_for(self, wanted: Demand) -> Bool {
   }
 }
 
+// However cautious the check is, a link with no reservations only refuses what it couldn't carry.
+pub proof fn empty_link_refuses_only_the_impossible(
+  schedule: Schedule,
+  declaration: Declaration,
+  deadline: Span,
+) {
+  spec frame_size = 12 + declaration.largest
+  spec wanted = demand.worst_case(declaration, deadline)
+
+  require schedule.lanes.size == 0
+
+  claim schedule.has_room_for(wanted)
+    == (frame_size <= schedule.capacity * deadline
+      and frame_size <= schedule.capacity * declaration.interval)
+
+  prove (wanted.rate <= schedule.capacity * parts_per_byte)
+    == (frame_size <= schedule.capacity * declaration.interval)
+  prove demand.fits_within([wanted], schedule.capacity, Horizon { ticks: deadline }.ticks)
+    == (frame_size <= schedule.capacity * deadline)
+}
+
 // The worst cases alone aren't enough. A subscriber that has just left may have been sent its bytes
 // ahead of the others, who then need the room that it seems to have freed.
 fn Schedule.admits(self, declaration: Declaration, deadline: Span) -> Bool {

@@ -1,6 +1,13 @@
 # Notes
 
 ## Open questions
+- **May a subscriber that paused catch up in a burst?** It does. Ticks go on charging the link for its
+  bytes, and up to 256 KiB plus what TCP holds is written at once when it reads again. So on the wire,
+  that moment can exceed the link's capacity, and delay others on a link that's really that narrow.
+  The alternative is to disconnect a subscriber as soon as it's a few ticks behind.
+- **Should a shutdown wait for every accepted message?** It waits two seconds, and a message with a
+  longer deadline can be lost. The alternative is to tick until the reserved queues are empty, which
+  could take as long as the longest deadline.
 - **Who states a link's capacity?** The operator does, when the broker starts. A subscriber only
   names a link, so it can't promise itself room that the wire doesn't have.
 - **What happens to a message that breaks its declaration?** It's refused, and its publisher is told
@@ -11,7 +18,9 @@
 - **Who may connect?** SPEC.md names no accounts, so anyone who can reach the port may publish or
   reserve. The broker belongs on the rig's own network.
 - **Who gives way when memory is short?** Publishers do: their messages are refused, even if it's slow
-  or unreserved subscribers that hold the memory. A reservation sets aside room on a link, not memory.
+  or unreserved subscribers, or other publishers' half-sent messages, that hold the memory. So bulky
+  logs can get an urgent measurement refused. A reservation sets aside room on a link, not memory. The
+  alternative is to drop unreserved backlogs and slow subscribers first.
 
 ## Rules that must always hold
 1. A message that the broker accepted leaves for each reserved subscriber by its deadline, counted
@@ -41,7 +50,11 @@
 - A message gets `refused full` if its subscribers' copies, and those still to be made of every queued
   message, could take the broker past 70% of its memory limit (`STET_MEMORY`, or else the machine's).
   That uses up none of its publisher's allowance.
- declared nor subscribed is closed after a minute of silence, as is one
+- A connection that has neither declared nor subscribed is closed after a minute of silence, as is one
   that stops for a minute partway through a command.
+- A client that vanishes without closing, as in a power cut, keeps its topic or its reservation until
+  TCP gives up on it. If its connection is idle, that takes 100 to 200 seconds.
+- A connection whose first line looks like HTTP is closed with no reply. That includes an unreserved
+  subscription to a link named `HTTP/1.1`.
 - On SIGTERM, ticks go on for up to two seconds to send what was accepted. The rest is lost. New
   messages are refused from the first of those ticks.

@@ -46,12 +46,13 @@ fn tick_of(reply: Str) -> Int {
 // Returns the tick in which the message was accepted.
 fn publish(connection: net.Conn, payload: [u8]) -> Int { tick_of(try_publish(connection, payload)) }
 
+fn frame(sequence: Int, tick: Int, payload: [u8]) -> List<u8> {
+  concat([u32(payload.size).be_bytes(), u32(sequence).be_bytes(), u32(tick).be_bytes(), payload])
+}
+
 fn check_frames(connection: net.Conn, ticks: [Int], payload: [u8]) {
   var expected = List<u8>()
-  for sequence, tick in ticks {
-    header = concat([u32(payload.size).be_bytes(), u32(sequence).be_bytes(), u32(tick).be_bytes()])
-    expected.extend(concat([header, payload]))
-  }
+  for sequence, tick in ticks { expected.extend(frame(sequence, tick, payload)) }
 
   if read_bytes(connection, expected.size) != expected { panic("a frame was damaged") }
 }
@@ -149,16 +150,81 @@ fn check_accepted_messages_fit_in_memory(port: net.Port) {
   }
 }
 
-fn with_broker<E>(port: net.Port, memory: Str, run_checks: fn() fails E) {
+// All that has arrived on a connection, which has to be still open.
+fn read_arrived(connection: net.Conn) -> List<u8> {
+  var bytes = List<u8>()
+  loop {
+    :ok(size) = Net.read_some(connection, edit bytes, largest) else panic("the broker hung up")
+    if size == 0 { return bytes }
+  }
+}
+
+// The stream may skip messages and stop anywhere, but what it has is unbroken and in order.
+fn check_some_frames(stream: [u8], ticks: [Int], payload: [u8]) {
+  var rest = stream
+  for sequence, tick in ticks {
+    whole = frame(sequence, tick, payload)
+    if whole.starts_with(rest) { return }
+    if rest.starts_with(whole) { rest = rest[whole.size..] }
+  }
+
+  panic("a frame was damaged, repeated or out of order")
+}
+
+data Logger { connection: net.Conn, archive: net.Conn, page: List<u8>, accepted_at: List<Int> = [] }
+
+fn check_logs_give_way(port: net.Port) {
+  rig = open(port, "declare strain 8 1")
+  desk = open(port, "subscribe strain radio 1")
+  var loggers = List<Logger>()
+  for number in 0..300 {
+    connection = open(port, "declare log{number} 4096 1")
+    archive = open(port, "subscribe log{number} radio")
+    loggers.push(Logger { connection, archive, page: number.zero_pad(4).repeat(1024).into_bytes() })
+  }
+
+  var accepted_at = List<Int>()
+  for _ in 0..150 {
+    accepted_at.push(publish(rig, "17.25"))
+    for edit logger in loggers {
+      logger.accepted_at.push(publish(logger.connection, logger.page))
+    }
+
+    wait_for_next_tick(rig)
+  }
+
+  check_frames(desk, accepted_at, "17.25")
+  for logger in loggers {
+    check_some_frames(read_arrived(logger.archive), logger.accepted_at, logger.page)
+  }
+}
+
+fn check_one_topic_with_both_kinds(port: net.Port) {
+  rig = open(port, "declare wave 4096 1")
+  desk = open(port, "subscribe wave cable 1")
+  var archives = List<net.Conn>()
+  for _ in 0..400 { archives.push(open(port, "subscribe wave radio")) }
+
+  wave = List.filled(4096, u8('x'))
+  var accepted_at = List<Int>()
+  for sequence in 0..150 {
+    tick = publish(rig, wave)
+    accepted_at.push(tick)
+    expected = frame(sequence, tick, wave)
+    if read_bytes(desk, expected.size) != expected { panic("a frame was damaged") }
+  }
+
+  for archive in archives { check_some_frames(read_arrived(archive), accepted_at, wave) }
+}
+
+fn with_broker<E>(
+  port: net.Port,
+  memory: Str,
+  links: Str = "--link radio=100 --link cable=1000000",
+  run_checks: fn() fails E,
+) {
   program = Env.get("PROGRAM") else panic("PROGRAM isn't set")
-  arguments: List<Text> = [
-    "--listen",
-    "127.0.0.1:{port}",
-    "--link",
-    "radio=100",
-    "--link",
-    "cable=1000000",
-  ]
+  arguments: List<Text> = "--listen 127.0.0.1:{port} {links}".words().map(word => copy word)
   :started(server) = exec.start(exec.any_program(program, arguments), exec.Start {
     output: :pipe,
     error: :inherit,
@@ -181,4 +247,8 @@ fn main() {
   with_broker(port, memory: "64M", () => check_backlogs_fit_in_memory(port))
   with_broker(port, memory: "96M", () => check_sent_backlogs_are_freed(port))
   with_broker(port, memory: "64M", () => check_accepted_messages_fit_in_memory(port))
+  with_broker(port, memory: "64M", links: "--link radio=100", () => check_logs_give_way(port))
+  with_broker(port, memory: "64M", links: "--link radio=100 --link cable=5000", () => {
+    check_one_topic_with_both_kinds(port)
+  })
 }

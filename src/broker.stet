@@ -36,6 +36,7 @@ pub shared port Hub = Broker {
   subscribe_unreserved,
   has_output,
   take_output,
+  finish_write,
   unsubscribe,
   finish_idle_streams,
 }
@@ -45,7 +46,14 @@ pub shared port Hub = Broker {
 pub data Output { bytes: List<u8> = [], state: StreamState = :open }
 pub type StreamState = open | finished | cut_off
 
-type Subscription { topic: Name, link: Name, output: Output = Output {} }
+type Subscription {
+  topic: Name,
+  link: Name,
+  is_reserved: Bool,
+  output: Output = Output {},
+  being_written: Size = 0,  // how many bytes its task has taken from the output, and still holds
+}
+
 type Subscriptions = Map<SubscriberId, Subscription>
 
 pub type Broker {
@@ -81,8 +89,27 @@ pub type Broker {
   claim every method except [publish] { @keeps_topics_as_they_are(old self) }
   claim every method except [remove_publisher] { @keeps_publishers(old self) }
 
+  // Only a message adds to what unreserved traffic holds, and `publish` limits that.
+  claim every method except [publish] { @unreserved_size() <= (old self).unreserved_size() }
+
   claim every method { @keeps_capacities(old self) }
   claim every method except [finish_idle_streams] { @is_closing == old @is_closing }
+
+// Every byte that's waiting for an unreserved subscriber: in its backlog, in its output, or in a
+// write that hasn't finished.
+spec fn Broker.unreserved_size(self) -> Int {
+  total_backlog(@links) + unreserved_output(@subscriptions)
+}
+
+spec fn total_backlog(links: Map<Text, Link>) -> Int {
+  links.values().sum(link => backlog(link.unreserved.feeds))
+}
+
+spec fn unreserved_output(subscriptions: Subscriptions) -> Int {
+  subscriptions.values().sum(each => if each.is_reserved { 0 } else { each.unwritten_size() })
+}
+
+fn Subscription.unwritten_size(self) -> Int { @output.bytes.size + @being_written }
 
 spec fn Broker.keeps_capacities(self, before: Broker) -> Bool {
   every name, was in before.links { @links.get(name)?.reserved.capacity == was.reserved.capacity }
@@ -138,6 +165,7 @@ spec fn serves_its_subscribers(link: Link, name: Str, subscriptions: Subscriptio
         and subscription.link == name
         and not subscription.is_cut_off() {
       link.topic_of(id) == subscription.topic
+        and (link.reserved.lane_of(id) is not none) == subscription.is_reserved
     } else {
       link.topic_of(id) is none
     }
@@ -197,6 +225,9 @@ pub fn Broker.declare(edit self, name: Name, declaration: Declaration) -> Declar
 // copy of it, and the buffers of one that's behind may double to make room for that. What's already
 // queued, on any topic, has yet to be copied to an output too.
 pub fn Broker.memory_to_publish(self, topic: Str, size: PayloadSize) -> Int {
+  // No message is refused for the sake of unreserved subscribers.
+  claim if every _, subscription in @subscriptions { not subscription.is_reserved } { result == 0 }
+
   frame_size = header_size + size
   var total = 0
   for _, subscription in @subscriptions {
@@ -226,7 +257,10 @@ pub fn Broker.memory_to_publish_anything(self) -> Int { @subscriptions.size * (3
 
 pub type PublishReply = accepted(Tick) | refused(Violation) | closing
 
-pub fn Broker.publish(edit self, name: Str, payload: Payload) -> PublishReply {
+// `allowance` is the most that unreserved subscribers may have waiting, all together.
+pub fn Broker.publish(edit self, name: Str, payload: Payload, allowance: Size) -> PublishReply {
+  claim @unreserved_size() <= max((old self).unreserved_size(), allowance)
+
   // Until a shutdown, a message is accepted just when it obeys its declaration. One that isn't
   // accepted changes nothing.
   claim old @topics.get(name) is some(terms)
@@ -293,8 +327,8 @@ spec fn Broker.can_promise(self, topic_name: Str, link_name: Str, deadline: Span
     and link.reserved.has_room_for(demand.worst_case(topic.declaration, deadline))
 }
 
-spec fn Broker.has_added(self, id: SubscriberId, topic: Name, link: Name, before: Broker) -> Bool {
-  not before.subscriptions.has(id) and @subscriptions.get(id) == Subscription { topic, link }
+spec fn Broker.has_added(self, id: SubscriberId, added: Subscription, before: Broker) -> Bool {
+  not before.subscriptions.has(id) and @subscriptions.get(id) == added
 }
 
 pub fn Broker.reserve(edit self, topic: Name, link_name: Name, deadline: Span) -> SubscribeReply {
@@ -316,7 +350,9 @@ pub fn Broker.reserve(edit self, topic: Name, link_name: Name, deadline: Span) -
 
   claim (result is :subscribed(_)) == (old self).can_promise(topic, link_name, deadline)
 
-  claim if result is :subscribed(id) { @has_added(id, topic, link_name, old self) }
+  claim if result is :subscribed(id) {
+    @has_added(id, Subscription { topic, link: link_name, is_reserved: true }, old self)
+  }
 
   declaration = @topics.get(topic)?.declaration else return :refused(:unknown_topic)
   edit link = @links.get(link_name) else return :refused(:unknown_link)
@@ -328,14 +364,14 @@ pub fn Broker.reserve(edit self, topic: Name, link_name: Name, deadline: Span) -
     return :refused(:too_tight(offer))
   }
 
-  @subscriptions[id] = Subscription { topic, link: link_name }
+  @subscriptions[id] = Subscription { topic, link: link_name, is_reserved: true }
   @subscribers_so_far += 1
   :subscribed(id)
 }
 
 pub fn Broker.subscribe_unreserved(edit self, topic: Name, link_name: Name) -> SubscribeReply {
   claim if result is :subscribed(id) {
-    @has_added(id, topic, link_name, old self)
+    @has_added(id, Subscription { topic, link: link_name, is_reserved: false }, old self)
       and @links[link_name].unreserved.feed_of(id)?.unsent.size == 0
   }
 
@@ -350,7 +386,7 @@ pub fn Broker.subscribe_unreserved(edit self, topic: Name, link_name: Name) -> S
 
   id = SubscriberId(@subscribers_so_far)
   link.unreserved.add(id, topic)
-  @subscriptions[id] = Subscription { topic, link: link_name }
+  @subscriptions[id] = Subscription { topic, link: link_name, is_reserved: false }
   @subscribers_so_far += 1
   :subscribed(id)
 }
@@ -363,13 +399,23 @@ pub fn Broker.has_output(self, id: SubscriberId) -> Bool {
   not subscription.output.bytes.is_empty() or subscription.output.state is not :open
 }
 
+// The bytes still count as waiting, until `finish_write`.
 pub fn Broker.take_output(edit self, id: SubscriberId) -> Output {
+  claim @subscriptions[id].being_written == result.bytes.size
   claim result == (old @subscriptions)[id].output
   claim @subscriptions[id].output == Output { state: result.state }
   claim every other, was in old @subscriptions { other == id or @subscriptions.get(other) == was }
 
   edit subscription = @subscriptions.get(id) else panic("a subscription lasts as long as its task")
+  subscription.being_written = subscription.output.bytes.size
   Output { bytes: replace(edit subscription.output.bytes, []), state: subscription.output.state }
+}
+
+pub fn Broker.finish_write(edit self, id: SubscriberId) {
+  claim @subscriptions[id] == Subscription { ..(old @subscriptions)[id], being_written: 0 }
+
+  edit subscription = @subscriptions.get(id) else panic("a subscription lasts as long as its task")
+  subscription.being_written = 0
 }
 
 // For a shutdown: ends the stream of each subscriber that has nothing left to be sent. No message

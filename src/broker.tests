@@ -1,6 +1,7 @@
 // Runs a busy rig against the broker, and judges it only by the replies and bytes that come out.
 import random { Rng }
 
+const ample: Size = 1 << 40
 const link_names: List<Name> = ["radio", "cable"]
 const topic_names: List<Name> = ["strain", "heat", "pressure", "vibration", "log"]
 
@@ -87,7 +88,7 @@ fn Rig.publish(edit self, at: Size) {
   payload = List.filled_by(size, _ => u8(@rng.below(256)))
   is_rested = if sensor.last_sent is some(last) { @now - last >= sensor.interval } else { true }
   memory = @broker.memory_to_publish(sensor.name, size)
-  reply = @broker.publish(sensor.name, payload)
+  reply = @broker.publish(sensor.name, payload, ample)
   if size > sensor.largest or not is_rested {
     expect reply is :refused(_)
     return
@@ -219,7 +220,7 @@ fn Broker.subscribe(edit self, topic: Name, link: Name, deadline: Span?) -> Subs
 }
 
 fn Broker.publish_and_tick(edit self, topic: Str, frame_size: Int) {
-  expect @publish(topic, List.filled(frame_size - 12, u8(0))) is :accepted(_)
+  expect @publish(topic, List.filled(frame_size - 12, u8(0)), ample) is :accepted(_)
   @tick()
 }
 
@@ -263,4 +264,24 @@ test "a message needs memory for each copy, and for its subscribers' buffers to 
   // At worst, each has a full backlog, and two outputs that the widest link's tick took over the
   // limit.
   expect broker.memory_to_publish_anything() >= 2 * (262_144 + 2 * (262_144 + 1_000_000))
+}
+
+test "unreserved subscribers make no difference to the memory that a message needs" (seed: u64) {
+  var rng = random.new(seed)
+  var quiet = Broker.new(link_names.map(name => LinkSetting { name, capacity: 200 }))
+  for topic in topic_names {
+    _ = quiet.declare(topic, Declaration { largest: 88, interval: 1 })
+    _ = quiet.reserve(topic, link_names[rng.below(link_names.size)], 5)
+  }
+
+  var busy = copy quiet
+  for _ in 0..30 {
+    topic = topic_names[rng.below(topic_names.size)]
+    size: PayloadSize = rng.below(89)
+    _ = busy.subscribe(topic, link_names[rng.below(link_names.size)], none)
+    expect busy.memory_to_publish(topic, size) == quiet.memory_to_publish(topic, size)
+
+    quiet.publish_and_tick(topic, 12 + size)
+    busy.publish_and_tick(topic, 12 + size)
+  }
 }

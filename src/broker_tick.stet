@@ -133,6 +133,8 @@ spec fn Subscription.has_had_tick(
   unread = before.output.bytes
   @topic == before.topic
     and @link == before.link
+    and @is_reserved == before.is_reserved
+    and @being_written == before.being_written
     and if @output.state == before.output.state {
       unread.is_prefix_of(@output.bytes)
         and link.has_sent(id, @output.bytes[unread.size..], link_before)
@@ -193,6 +195,8 @@ spec fn Subscription.is_overrun_by(self, bytes: [u8]) -> Bool {
 spec fn Subscription.was_handed(self, bytes: [u8], before: Subscription) -> Bool {
   @topic == before.topic
     and @link == before.link
+    and @is_reserved == before.is_reserved
+    and @being_written == before.being_written
     and if before.is_overrun_by(bytes) {
       @is_cut_off() and @output.bytes.size == 0
     } else {

@@ -95,11 +95,11 @@ fn has_memory_to_publish(topic: Str, size: PayloadSize) -> Bool {
 
 fn publish(topic: Str, payload: Payload) -> Text {
   // A publisher is told `ok` just when its message was accepted.
-  claim result.starts_with("ok") == (Hub.publish(topic, payload) returned :accepted(_))
+  claim result.starts_with("ok") == (Hub.publish(topic, payload, _) returned :accepted(_))
   claim Hub.publish.calls.size <= 1
 
   if not has_memory_to_publish(topic, payload.size) { return "refused full\n" }
-  match Hub.publish(topic, payload) {
+  match Hub.publish(topic, payload, allowance: Size.largest()) {
     :accepted(tick) => "ok {tick}\n"
     :refused(:too_large) => "refused too_large\n"
     :refused(:too_soon(allowed_at)) => "refused too_soon {allowed_at}\n"
@@ -155,6 +155,8 @@ fn stream(edit connection: Connection, take subscriber: Subscriber) {
       :finished => return connection.send(output.bytes)
       :cut_off => fail listener.EndReason.aborted
     }
+
+    Hub.finish_write(id)
   }
 }
 

@@ -17,10 +17,10 @@
   own headers, so state a capacity that leaves room for both.
 - **Who may connect?** SPEC.md names no accounts, so anyone who can reach the port may publish or
   reserve. The broker belongs on the rig's own network.
-- **Who gives way when memory is short?** Publishers do: their messages are refused, even if it's slow
-  or unreserved subscribers, or other publishers' half-sent messages, that hold the memory. So bulky
-  logs can get an urgent measurement refused. A reservation sets aside room on a link, not memory. The
-  alternative is to drop unreserved backlogs and slow subscribers first.
+- **Should unreserved subscribers share their part of the memory evenly?** They don't: it goes to
+  whichever message comes first. So backlogs on a narrow link, or subscribers that have stopped
+  reading, can make a prompt unreserved subscriber on another link miss messages. The alternative is a
+  share for each link or subscriber, which may be too small for one large message.
 
 ## Rules that must always hold
 1. A message that the broker accepted leaves for each reserved subscriber by its deadline, counted
@@ -31,6 +31,8 @@
    none, none would be.
 5. Unreserved traffic gets all the room that reserved traffic leaves, and no more.
 6. My messages arrive whole, in order and once each, and only from the topic that I asked for.
+7. Unreserved traffic, however much of it there is, can't use up the memory that's kept for my
+   reserved measurements.
 
 ## Other rules
 - Ticks that the machine misses aren't made up, so under load a deadline stretches in real time. A
@@ -47,9 +49,13 @@
   more than 256 KiB behind, and sees a gap in its sequence numbers.
 - A subscriber that leaves more than 256 KiB unread beyond what TCP holds, or blocks a write for a
   minute, is disconnected and loses its reservation.
-- A message gets `refused full` if its subscribers' copies, and those still to be made of every queued
-  message, could take the broker past 70% of its memory limit (`STET_MEMORY`, or else the machine's).
-  That uses up none of its publisher's allowance.
+- A message gets `refused full` if its reserved subscribers' copies, and those still to be made of
+  every queued reserved message, could take the broker past 70% of its memory limit. That uses up none
+  of its publisher's allowance. Once the broker is past 70%, even a message with no reserved
+  subscriber is refused.
+- If there's memory for only some of a message's unreserved copies, the links get them in the order
+  that they were stated, and a link's subscribers in the order of their turns. Memory that unreserved
+  traffic gives up can be used again from the next tick.
 - A connection that has neither declared nor subscribed is closed after a minute of silence, as is one
   that stops for a minute partway through a command.
 - A client that vanishes without closing, as in a power cut, keeps its topic or its reservation until

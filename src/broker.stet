@@ -8,7 +8,7 @@ import ./lane { Lane }
 import ./link { Link, LinkSetting, subscribers_differ }
 import ./protocol
 import ./terms {
-  Declaration, Delivery, Name, Payload, PayloadSize, Span, SubscriberId, Tick, bytes_for,
+  Declaration, Delivery, Frame, Name, Payload, PayloadSize, Span, SubscriberId, Tick, bytes_for,
   header_size, is_one_each, total_size,
 }
 import ./topic { Topic, Violation }
@@ -63,7 +63,11 @@ pub type Broker {
   subscriptions: Subscriptions = Map(),
   subscribers_so_far: Int = 0,
   is_closing: Bool = false,  // A shutdown has begun to end the streams.
+
+  // How many bytes unreserved subscribers had waiting at the last tick, and have been given since.
+  allowance_used: Size = 0,
 }
+  claim @unreserved_size() <= @allowance_used
   claim every _, link in @links { link.reserved.now == @now and is_policed(link, @topics) }
   claim every name, link in @links { serves_its_subscribers(link, name, @subscriptions) }
 
@@ -90,7 +94,7 @@ pub type Broker {
   claim every method except [remove_publisher] { @keeps_publishers(old self) }
 
   // Only a message adds to what unreserved traffic holds, and `publish` limits that.
-  claim every method except [publish] { @unreserved_size() <= (old self).unreserved_size() }
+  claim every method except [publish] { @allowance_used <= old @allowance_used }
 
   claim every method { @keeps_capacities(old self) }
   claim every method except [finish_idle_streams] { @is_closing == old @is_closing }
@@ -221,27 +225,49 @@ pub fn Broker.declare(edit self, name: Name, declaration: Declaration) -> Declar
   :declared
 }
 
-// About the most that the broker can grow if it accepts one more message. Each subscriber gets a
-// copy of it, and the buffers of one that's behind may double to make room for that. What's already
-// queued, on any topic, has yet to be copied to an output too.
+// About the most that the broker can grow for reserved subscribers, if it accepts one more message.
+// Each gets a copy of it, and the output of one that's behind may double to make room for that.
+// What's already queued, on any topic, has yet to be copied to an output too.
 pub fn Broker.memory_to_publish(self, topic: Str, size: PayloadSize) -> Int {
   // No message is refused for the sake of unreserved subscribers.
-  claim if every _, subscription in @subscriptions { not subscription.is_reserved } { result == 0 }
+  spec has_no_reservations = every _, each in @subscriptions { not each.is_reserved }
+  claim if has_no_reservations { result == 0 }
 
   frame_size = header_size + size
   var total = 0
   for _, subscription in @subscriptions {
-    if subscription.topic == topic { add(edit total, frame_size + subscription.output.bytes.size) }
+    if subscription.is_reserved and subscription.topic == topic {
+      add(edit total, frame_size + subscription.output.bytes.size)
+    }
   }
 
   for _, link in @links {
-    for lane in link.reserved.lanes { add(edit total, lane.unsent_size) }
-    for feed in link.unreserved.feeds {
-      add(edit total, feed.unsent.size)
+    invariant if has_no_reservations { total == 0 }
 
-      // Unlike a lane, a feed queues a copy of its own.
-      if feed.topic == topic { add(edit total, frame_size + feed.unsent.size) }
+    prove if link.reserved.lanes.first() is some(lane) {
+      link.topic_of(lane.subscriber) is not none and @subscriptions[lane.subscriber].is_reserved
     }
+
+    for lane in link.reserved.lanes { add(edit total, lane.unsent_size) }
+  }
+
+  total
+}
+
+// At least as much for any message, with no search. This covers each subscriber's fullest backlog
+// and output, and the output before, which it may still be writing.
+pub fn Broker.memory_to_publish_anything(self) -> Int { @subscriptions.size * (3 << 20) }
+
+fn count_unreserved(links: Map<Text, Link>, subscriptions: Subscriptions) -> Int {
+  claim result == total_backlog(links) + unreserved_output(subscriptions)
+
+  var total = 0
+  for _, link in links {
+    for feed in link.unreserved.feeds { add(edit total, feed.unsent.size) }
+  }
+
+  for _, subscription in subscriptions {
+    if not subscription.is_reserved { add(edit total, subscription.unwritten_size()) }
   }
 
   total
@@ -251,15 +277,12 @@ fn add(edit total: Int, bytes: Int) {
   total = total.checked_add(bytes) else panic("the buffers are all in memory")
 }
 
-// The same for any message, without a search. This covers each subscriber's fullest backlog and
-// output, and the output before, which it may still be writing.
-pub fn Broker.memory_to_publish_anything(self) -> Int { @subscriptions.size * (3 << 20) }
-
 pub type PublishReply = accepted(Tick) | refused(Violation) | closing
 
 // `allowance` is the most that unreserved subscribers may have waiting, all together.
 pub fn Broker.publish(edit self, name: Str, payload: Payload, allowance: Size) -> PublishReply {
-  claim @unreserved_size() <= max((old self).unreserved_size(), allowance)
+  claim @allowance_used <= max(old @allowance_used, allowance)
+  claim @allowance_used - old @allowance_used == @unreserved_size() - (old self).unreserved_size()
 
   // Until a shutdown, a message is accepted just when it obeys its declaration. One that isn't
   // accepted changes nothing.
@@ -284,13 +307,11 @@ pub fn Broker.publish(edit self, name: Str, payload: Payload, allowance: Size) -
   claim every other, was in old @topics { other == name or @topics.get(other) == was }
 
   // An accepted message joins each of its topic's lanes, and its feeds that have room, and no
-  // others.
+  // others. A feed only misses it for want of memory if another copy wouldn't fit in the allowance.
   claim if result is :accepted(_) {
     spec frame = Frozen.of(protocol.encode_frame((old @topics)[name].next_sequence, @now, payload))
-    every link_name, link in @links {
-      link.reserved.has_queued(name, frame, (old @links)[link_name].reserved)
-        and link.unreserved.has_queued(name, frame.value, (old @links)[link_name].unreserved)
-    }
+    spec room = allowance - @allowance_used
+    every link_name, link in @links { link.has_queued(name, frame, room, (old @links)[link_name]) }
   }
 
   edit topic = @topics.get(name) else panic("a topic lasts as long as its publisher")
@@ -299,8 +320,34 @@ pub fn Broker.publish(edit self, name: Str, payload: Payload, allowance: Size) -
 
   frame = Frozen.of(protocol.encode_frame(topic.next_sequence, @now, payload))
   topic.record_message(@now)
-  for _, edit link in @links { link.enqueue(name, frame) }
+  @allowance_used += enqueue(edit @links, name, frame, spare: max(allowance - @allowance_used, 0))
   :accepted(@now)
+}
+
+// Returns how much of `spare` went on copies for unreserved subscribers.
+fn enqueue(edit links: Map<Text, Link>, topic: Str, frame: Frozen<Frame>, spare: Size) -> Size {
+  proved require every _, link in links { link.may_enqueue(topic, frame) }
+  claim result <= spare and total_backlog(links) == total_backlog(old links) + result
+  claim every name: Text { links.has(name) == (old links).has(name) }
+  claim every name, link in links {
+    link.has_queued(topic, frame, spare - result, (old links)[name])
+  }
+
+  var room = spare
+  for _, edit link in links {
+    invariant room <= spare and total_backlog(links) + room == total_backlog(old links) + spare
+    invariant every name, each in links {
+      if _rest.has(name) {
+        identical(each, (old links)[name])
+      } else {
+        each.has_queued(topic, frame, room, (old links)[name])
+      }
+    }
+
+    link.enqueue(topic, frame, edit room)
+  }
+
+  spare - room
 }
 
 pub fn Broker.remove_publisher(edit self, name: Str) {

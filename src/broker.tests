@@ -106,8 +106,12 @@ fn Rig.publish(edit self, at: Size) {
     }
   }
 
-  // The memory that was asked for covers every byte that's been accepted and not yet sent.
-  expect memory >= @desks.sum(desk => desk.expected.size - desk.received)
+  // The memory that was asked for covers every reserved byte that's been accepted and not yet sent.
+  expect memory >= @desks.sum(desk => if desk.deadline is none {
+    0
+  } else {
+    desk.expected.size - desk.received
+  })
 }
 
 fn Rig.tick(edit self) {
@@ -249,16 +253,15 @@ test "a subscriber may be 256 KiB behind when more is sent to it, and not a byte
   }
 }
 
-test "a message needs memory for each copy, and for its subscribers' buffers to double" {
+test "a message needs memory for each reserved copy, and for those outputs to double" {
   var broker = Broker.new([LinkSetting { name: "radio", capacity: 130 }])
-  _ = broker.declare("log", Declaration { largest: 88, interval: 1 })
-  _ = broker.subscribe("log", "radio", 1)
-  _ = broker.subscribe("log", "radio", none)
-  expect broker.memory_to_publish("log", 88) == 300
+  _ = broker.declare("log", Declaration { largest: 88, interval: 10 })
+  for _ in 0..2 { _ = broker.subscribe("log", "radio", 2) }
+  expect broker.memory_to_publish("log", 88) == 200
 
-  // The outputs now hold 100 and 30 bytes, and the unreserved one has 70 more queued.
+  // The outputs now hold 100 and 30 bytes, and the second has 70 more queued.
   broker.publish_and_tick("log", 100)
-  expect broker.memory_to_publish("log", 88) == 300 + (100 + 30 + 70) + 70
+  expect broker.memory_to_publish("log", 88) == 200 + (100 + 30) + 70
   expect broker.memory_to_publish("strain", 88) == 70
 
   // At worst, each has a full backlog, and two outputs that the widest link's tick took over the
@@ -284,4 +287,25 @@ test "unreserved subscribers make no difference to the memory that a message nee
     quiet.publish_and_tick(topic, 12 + size)
     busy.publish_and_tick(topic, 12 + size)
   }
+}
+
+test "beyond the allowance, unreserved frames are missed until earlier ones are written" {
+  var broker = Broker.new([LinkSetting { name: "cable", capacity: 1000 }])
+  _ = broker.declare("wave", Declaration { largest: 0, interval: 1 })
+  archive = broker.subscribe("wave", "cable", none)
+  desk = broker.subscribe("wave", "cable", 1)
+
+  // There's room for two frames. They wait in the archive's output, and then in a blocked write.
+  allowance = each(24, 35)
+  var frames = List<u8>(), received = List<u8>()
+  for tick in 0..6 {
+    if tick == 2 { received = broker.take_output(archive).bytes }
+    if tick == 3 { broker.finish_write(archive) }
+    expect broker.publish("wave", [], allowance) == :accepted(tick)
+    frames.extend(protocol.encode_frame(u32(tick), tick, []))
+    broker.tick()
+  }
+
+  expect received + broker.take_output(archive).bytes == frames[..2 * 12] + frames[4 * 12..]
+  expect broker.take_output(desk).bytes == frames
 }

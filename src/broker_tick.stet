@@ -4,6 +4,7 @@ part of broker
 
 pub fn Broker.tick(edit self) {
   claim @now == old @now + 1
+  claim @allowance_used == @unreserved_size()
   claim every id, was in old @subscriptions {
     @subscriptions[id].has_had_tick(id, @links[was.link], was, (old @links)[was.link])
   }
@@ -24,6 +25,7 @@ pub fn Broker.tick(edit self) {
     }
 
     invariant every key, each in @links { serves_its_subscribers(each, key, @subscriptions) }
+    invariant total_backlog(@links) + unreserved_output(@subscriptions) <= @allowance_used
 
     invariant every key, each in @links {
       _rest.has(key) or has_shared_room(each, @subscriptions, (old @links)[key], old @subscriptions)
@@ -47,6 +49,7 @@ pub fn Broker.tick(edit self) {
   }
 
   @now = next
+  @allowance_used = count_unreserved(@links, @subscriptions)
 }
 
 fn run_tick(edit link: Link, name: ProofOnly<Text>, edit subscriptions: Subscriptions) {
@@ -64,12 +67,16 @@ fn run_tick(edit link: Link, name: ProofOnly<Text>, edit subscriptions: Subscrip
   }
 
   claim has_shared_room(link, subscriptions, old link, old subscriptions)
+  claim backlog(link.unreserved.feeds) + unreserved_output(subscriptions)
+    <= backlog(old link.unreserved.feeds) + unreserved_output(old subscriptions)
 
   deliveries = link.tick()
   spec ticked = link
   cut_off = hand_over(deliveries, edit subscriptions)
   proof shares_add_up(old link, deliveries, old subscriptions, subscriptions, cut_off)
+  proof lanes_are_reserved(old link, name, deliveries, old subscriptions)
   for at, gone in cut_off {
+    invariant backlog(link.unreserved.feeds) <= backlog(ticked.unreserved.feeds)
     invariant at > 0 or identical(link, ticked)
     invariant link.reserved.capacity == ticked.reserved.capacity
     invariant link.reserved.now == ticked.reserved.now
@@ -149,10 +156,14 @@ fn hand_over(deliveries: [Delivery], edit subscriptions: Subscriptions) -> List<
   proved require is_one_each(deliveries),
     every delivery in deliveries { subscriptions.has(delivery.subscriber) }
   claim is_handed_over(deliveries, old subscriptions, subscriptions, result)
+  claim unreserved_output(subscriptions)
+    <= unreserved_output(old subscriptions) + unreserved_part(deliveries, old subscriptions)
 
   var cut_off = List<SubscriberId>()
   for at, delivery in deliveries {
     invariant is_handed_over(deliveries[..at], old subscriptions, subscriptions, cut_off)
+    invariant unreserved_output(subscriptions)
+      <= unreserved_output(old subscriptions) + unreserved_part(deliveries[..at], old subscriptions)
 
     proof next_delivery(deliveries, at)
     if delivery.bytes.is_empty() { continue }
@@ -169,6 +180,12 @@ fn hand_over(deliveries: [Delivery], edit subscriptions: Subscriptions) -> List<
   }
 
   cut_off
+}
+
+spec fn unreserved_part(deliveries: [Delivery], subscriptions: Subscriptions) -> Int {
+  deliveries.sum(each => {
+    if subscriptions.get(each.subscriber)?.is_reserved == true { 0 } else { each.bytes.size }
+  })
 }
 
 spec fn is_handed_over(

@@ -70,22 +70,49 @@ pub fn Link.idle_subscribers(self) -> List<SubscriberId> {
 pub fn Link.remove(edit self, subscriber: SubscriberId) {
   claim @topic_of(subscriber) is none
   claim every id: SubscriberId { id == subscriber or @is_same_for(id, old self) }
+  claim backlog(@unreserved.feeds) <= backlog(old @unreserved.feeds)
 
   @reserved.remove(subscriber)
   @unreserved.remove(subscriber)
 }
 
-pub fn Link.enqueue(edit self, topic: Str, frame: Frozen<Frame>) {
-  proved require every lane in @reserved.lanes {
+pub spec fn Link.may_enqueue(self, topic: Str, frame: Frozen<Frame>) -> Bool {
+  @serves_nobody_twice() and every lane in @reserved.lanes {
     lane.topic != topic or lane.allows(frame.size, @reserved.now)
   }
+}
 
-  proved require @serves_nobody_twice()
-  claim @serves_nobody_twice()
-  claim every id: SubscriberId { @topic_of(id) == (old self).topic_of(id) }
+pub spec fn Link.has_queued(
+  self,
+  topic: Str,
+  frame: Frozen<Frame>,
+  room: Int,
+  before: Link,
+) -> Bool {
+  @reserved.has_queued(topic, frame, before.reserved)
+    and @unreserved.has_queued(topic, frame.value, room, before.unreserved)
+    and @has_terms_of(before)
+}
+
+pub spec fn Link.has_terms_of(self, before: Link) -> Bool {
+  @reserved.capacity == before.reserved.capacity
+    and @reserved.now == before.reserved.now
+    and every id: SubscriberId {
+      (@reserved.lane_of(id) is none) == (before.reserved.lane_of(id) is none)
+        and (@unreserved.feed_of(id) is none) == (before.unreserved.feed_of(id) is none)
+        and @topic_of(id) == before.topic_of(id)
+    }
+}
+
+pub fn Link.enqueue(edit self, topic: Str, frame: Frozen<Frame>, edit unreserved_room: Size) {
+  proved require @may_enqueue(topic, frame)
+  claim @has_queued(topic, frame, unreserved_room, old self)
+  claim unreserved_room <= old unreserved_room
+  claim backlog(@unreserved.feeds) - backlog(old @unreserved.feeds)
+    == old unreserved_room - unreserved_room
 
   @reserved.enqueue(topic, frame)
-  @unreserved.enqueue(topic, frame.value)
+  @unreserved.enqueue(topic, frame.value, edit unreserved_room)
 }
 
 // Whether just these bytes have left the front of a subscriber's queue, and the rest are due when
@@ -126,6 +153,8 @@ pub fn Link.tick(edit self) -> List<Delivery> {
     or every lane in @reserved.lanes { lane.queue.size == 0 }
   claim total_size(result)
     == min(@reserved.capacity, total_size(result[..lanes.size]) + backlog(old @unreserved.feeds))
+  claim backlog(@unreserved.feeds)
+    == backlog(old @unreserved.feeds) - total_size(result[lanes.size..])
 
   var deliveries = @reserved.tick()
   spare = @reserved.capacity - deliveries.sum(delivery => delivery.bytes.size)

@@ -1,10 +1,9 @@
 // Handles one connection: it answers commands, until one makes it a subscriber's stream of frames.
 import net
-import runtime
 import tasks
-import server/config
 import server/listener { Connection }
 import ./broker { Hub, Refusal }
+import ./memory
 import ./protocol
 import ./terms { Declaration, Name, Payload, PayloadSize, SubscriberId }
 
@@ -79,27 +78,13 @@ fn read_payload(edit connection: Connection, size: PayloadSize) -> Payload {
   payload
 }
 
-// `has_memory_for_growth` leaves out what connections hold, such as the output of a blocked write.
-fn has_memory_for(bytes: Int) -> Bool {
-  if not config.has_memory_for_growth(bytes) { return false }
-  limit = runtime.read(:memory_limit) else return true
-  used = runtime.read(:memory) else return true
-  i128(used) + bytes <= limit / 100 * 70
-}
-
-// The first test is only for speed.
-fn has_memory_to_publish(topic: Str, size: PayloadSize) -> Bool {
-  has_memory_for(Hub.memory_to_publish_anything())
-    or has_memory_for(Hub.memory_to_publish(topic, size))
-}
-
 fn publish(topic: Str, payload: Payload) -> Text {
   // A publisher is told `ok` just when its message was accepted.
   claim result.starts_with("ok") == (Hub.publish(topic, payload, _) returned :accepted(_))
   claim Hub.publish.calls.size <= 1
 
-  if not has_memory_to_publish(topic, payload.size) { return "refused full\n" }
-  match Hub.publish(topic, payload, allowance: Size.largest()) {
+  allowance = memory.unreserved_allowance(topic, payload.size) else return "refused full\n"
+  match Hub.publish(topic, payload, allowance) {
     :accepted(tick) => "ok {tick}\n"
     :refused(:too_large) => "refused too_large\n"
     :refused(:too_soon(allowed_at)) => "refused too_soon {allowed_at}\n"
@@ -132,6 +117,11 @@ fn stream(edit connection: Connection, take subscriber: Subscriber) {
     } else {
       bytes == "ok\n"
     }
+  }
+
+  // A write counts against memory for as long as it's blocked.
+  claim before Hub.finish_write(id) {
+    id == subscriber.id and Connection.send.calls.size == Hub.take_output.calls.size + 1
   }
 
   id = subscriber.id

@@ -40,25 +40,35 @@ pub fn Unreserved.remove(edit self, subscriber: SubscriberId) {
   @feeds.retain(feed => feed.subscriber != subscriber)
 }
 
-pub spec fn Unreserved.has_queued(self, topic: Str, frame: [u8], before: Unreserved) -> Bool {
+// `room` is what's left afterwards, of the bytes that all unreserved traffic may have waiting.
+pub spec fn Unreserved.has_queued(
+  self,
+  topic: Str,
+  frame: [u8],
+  room: Int,
+  before: Unreserved,
+) -> Bool {
   @feeds.size == before.feeds.size and every at, was in before.feeds {
     @feeds[at].has_terms_of(was)
       and if was.topic == topic and was.unsent.size + frame.size <= 262_144 {
         @feeds[at].unsent == was.unsent + frame
+          or (room < frame.size and @feeds[at].unsent == was.unsent)
       } else {
         @feeds[at].unsent == was.unsent
       }
   }
 }
 
-// A feed that's too far behind misses the whole frame, which shows as a gap in its sequence
-// numbers.
-pub fn Unreserved.enqueue(edit self, topic: Str, frame: Frame) {
-  claim @has_queued(topic, frame, old self)
+// Each copy comes out of `room`. A feed that's too far behind, or finds too little room, misses the
+// whole frame, which shows as a gap in its sequence numbers.
+pub fn Unreserved.enqueue(edit self, topic: Str, frame: Frame, edit room: Size) {
+  claim @has_queued(topic, frame, room, old self)
+  claim room <= old room and backlog(@feeds) + room == backlog(old @feeds) + old room
 
   for edit feed in @feeds {
-    if feed.topic == topic and feed.unsent.size + frame.size <= max_backlog {
+    if feed.topic == topic and frame.size <= min(max_backlog - feed.unsent.size, room) {
       feed.unsent.extend(frame)
+      room -= frame.size
     }
   }
 }
@@ -85,6 +95,7 @@ pub spec fn has_taken_turns(before: [Feed], deliveries: [Delivery], after: [Feed
 pub fn Unreserved.send(edit self, room: Size) -> List<Delivery> {
   claim total_size(result) == min(room, backlog(old @feeds))
   claim has_taken_turns(old @feeds, result, @feeds)
+  claim backlog(@feeds) == backlog(old @feeds) - total_size(result)
 
   var deliveries = List<Delivery>(), left = room, served: Size = 0
   while left > 0 and served < @feeds.size {
@@ -100,7 +111,7 @@ pub fn Unreserved.send(edit self, room: Size) -> List<Delivery> {
     size = min(left, feed.unsent.size)
     deliveries.push(Delivery { subscriber: feed.subscriber, bytes: feed.unsent[..size] })
     feed.unsent.remove_range(0, size)
-    if feed.unsent.is_empty() { feed.unsent.shrink_to_fit() }
+    feed.unsent.shrink_to_fit()  // Space that it kept wouldn't count against the allowance.
     left -= size
     served += 1
   }

@@ -94,30 +94,60 @@ fn check_backlogs_fit_in_memory(port: net.Port) {
   for _ in 0..256 { archives.push(open(port, "subscribe log radio")) }
 
   page = List.filled(largest, u8('x'))
-  _ = publish(logger, page)
-  var reply = ""
-  for _ in 0..5 {
+  for _ in 0..6 {
+    _ = publish(logger, page)
     wait_for_next_tick(logger)
-    reply = try_publish(logger, page)
   }
 
-  if reply != "refused full" { panic("a message with no room got `{reply}`") }
   check_first_frame(desk, publish(rig, "17.25"), "17.25")
 }
 
-// There's memory for a message's copies, but not if the last one's are still held.
-fn check_sent_backlogs_are_freed(port: net.Port) {
-  camera = open(port, "declare video {largest} 1")
-  var screens = List<net.Conn>()
-  for _ in 0..400 { screens.push(open(port, "subscribe video cable")) }
+data Camera { connection: net.Conn, screens: List<net.Conn>, accepted_at: List<Int> = [] }
 
-  for _ in 0..2 {
-    _ = publish(camera, List.filled(largest, u8('x')))
-    for screen in screens { _ = read_bytes(screen, header_size + largest) }
+// There's memory for each camera's copies, but not if the earlier ones' are still held.
+fn check_sent_backlogs_are_freed(port: net.Port) {
+  picture = List.filled(largest, u8('x'))
+  var cameras = List<Camera>()
+  for number in 0..16 {
+    connection = open(port, "declare video-{number} {largest} 1")
+    var screens = List<net.Conn>()
+    for _ in 0..60 { screens.push(open(port, "subscribe video-{number} cable")) }
+
+    tick = publish(connection, picture)
+    for screen in screens { check_first_frame(screen, tick, picture) }
+    cameras.push(Camera { connection, screens })
   }
 }
 
-data Camera { connection: net.Conn, screens: List<net.Conn>, accepted_at: List<Int> = [] }
+// The archives read nothing, so their frames end up in outputs and in blocked writes.
+fn check_stalled_archives_give_way(port: net.Port) {
+  rig = open(port, "declare strain 8 1")
+  desk = open(port, "subscribe strain cable 1")
+  logger = open(port, "declare log {largest} 1")
+  var archives = List<net.Conn>()
+  for _ in 0..200 { archives.push(open(port, "subscribe log cable")) }
+
+  page = List.filled(largest, u8('x'))
+  var accepted_at = List<Int>()
+  for _ in 0..200 {
+    _ = publish(logger, page)
+    accepted_at.push(publish(rig, "17.25"))
+    wait_for_next_tick(rig)
+  }
+
+  check_frames(desk, accepted_at, "17.25")
+
+  // Once they've left, their memory is another's to use.
+  archives.clear()
+  newcomer = open(port, "subscribe log cable")
+  for _ in 0..500 {
+    _ = publish(logger, page)
+    wait_for_next_tick(rig)
+    if not read_arrived(newcomer).is_empty() { return }
+  }
+
+  panic("no unreserved message was sent once there was memory")
+}
 
 // Nobody reads until the end, nor falls far enough behind to be cut off. Each message's copies
 // would fit by themselves, but not all of them together.
@@ -245,6 +275,7 @@ fn main() {
   })
 
   with_broker(port, memory: "64M", () => check_backlogs_fit_in_memory(port))
+  with_broker(port, memory: "64M", () => check_stalled_archives_give_way(port))
   with_broker(port, memory: "96M", () => check_sent_backlogs_are_freed(port))
   with_broker(port, memory: "64M", () => check_accepted_messages_fit_in_memory(port))
   with_broker(port, memory: "64M", links: "--link radio=100", () => check_logs_give_way(port))

@@ -80,3 +80,26 @@ proof fn same_shares(
 
   claim shares(link, after, before) == shares(link, other_after, other_before)
 }
+
+proof fn lanes_are_reserved(
+  link: Link,
+  name: Str,
+  deliveries: [Delivery],
+  subscriptions: Subscriptions,
+) {
+  spec lanes = link.reserved.lanes
+
+  require serves_its_subscribers(link, name, subscriptions), lanes.size <= deliveries.size
+  require every at, lane in lanes { deliveries[at].subscriber == lane.subscriber }
+
+  claim unreserved_part(deliveries, subscriptions) <= total_size(deliveries[lanes.size..])
+
+  prove every lane in lanes { link.reserved.lane_of(lane.subscriber) is not none }
+  prove every lane in lanes { link.topic_of(lane.subscriber) is not none }
+  prove every each in deliveries[..lanes.size] {
+    subscriptions.get(each.subscriber)?.is_reserved == true
+  }
+
+  prove unreserved_part(deliveries[..lanes.size], subscriptions) == 0
+  prove deliveries == deliveries[..lanes.size] + deliveries[lanes.size..]
+}

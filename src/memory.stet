@@ -1,0 +1,46 @@
+// Divides the process's memory between reserved and unreserved traffic.
+import net
+import runtime
+import server/config
+import ./broker { Hub }
+import ./terms { PayloadSize }
+
+// How many bytes unreserved subscribers may have waiting, if one more message is accepted. It's
+// none if there's no memory for that message's reserved subscribers.
+pub fn unreserved_allowance(topic: Str, size: PayloadSize) -> Size? {
+  limit = read_size(:memory_limit) else Size.largest()
+  used = read_size(:memory) else 0
+
+  // The search is only worth its time if the answer could matter.
+  var needed = Hub.memory_to_publish_anything()
+  if divide(limit, used, needed) != divide(limit, used: 0, needed: 0) {
+    needed = Hub.memory_to_publish(topic, size)
+  }
+
+  // This isn't enough by itself. It leaves out what connections hold, such as a blocked write.
+  if not config.has_memory_for_growth(needed) { return none }
+  divide(limit, used, needed)
+}
+
+// This is none where the runtime has no such number, as in a simulation.
+fn read_size(metric: net.Metric) -> Size? { Size.of(try runtime.read(metric)) }
+
+// Unreserved traffic gets an eighth of the limit, or half of what's still free if that's less, so
+// it never takes the last of the memory. A buffer can be twice the size of the bytes in it.
+fn divide(limit: Size, used: Size, needed: Int) -> Size? {
+  claim (result is none) == (used + needed > limit / 100 * 70)
+  claim if result is some(bytes) {
+    2 * bytes <= limit / 8 and used + needed + 4 * bytes <= limit / 100 * 70
+  }
+
+  claim if used + needed <= limit / 100 * 44 and limit >= 1 << 20 { result == limit / 16 }
+
+  free = i128(limit / 100 * 70) - used - needed
+  if free < 0 { return none }
+  Size(min(limit / 8, free / 2) / 2)
+}
+
+expect divide(limit: 1600, used: 100, needed: 100) == 100
+expect divide(limit: 1600, used: 1000, needed: 80) == 10
+expect divide(limit: 1600, used: 1000, needed: 120) == 0
+expect divide(limit: 1600, used: 1000, needed: 121) is none

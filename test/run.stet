@@ -3,6 +3,7 @@
 import exec
 import net
 import settings
+import tasks
 
 const header_size = 12
 const largest = 65_536
@@ -10,7 +11,7 @@ const largest = 65_536
 fn read_bytes(connection: net.Conn, size: Size) -> List<u8> {
   var bytes = List<u8>()
   while bytes.size < size {
-    bytes.extend(connection.next() else panic("the broker hung up"))
+    bytes.extend(tasks.limit_waits(30s, () => connection.next()) else panic("the broker hung up"))
   }
 
   bytes

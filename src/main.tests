@@ -6,8 +6,8 @@ import server/scenarios { checkpoint, close, send_sigterm, wait, write_bytes, wr
 with scenarios
 
 // A reply takes about 100 ms to be seen, so with ticks of a second, several commands fit in one.
-fn with_server(scenario: fn()) {
-  settings = "--listen 127.0.0.1:8090 --tick 1s --link radio=20 --link cable=1000000"
+fn with_server(tick: Duration = 1s, scenario: fn()) {
+  settings = "--listen 127.0.0.1:8090 --tick {tick} --link radio=20 --link cable=1000000"
   scenarios.run(main, settings: settings.words().list(), scenario)
 }
 
@@ -327,6 +327,68 @@ test "a shutdown goes on ticking for two seconds, and no longer" {
     expect since.exit_codes() == [0]
     expect checkpoint().at - since.at < 3000
     expect receive("archive") == frame(sequence: 0, tick: 0, page)[..40]
+  })
+}
+
+fn read_to_end(connection: Str) -> scenarios.Reply {
+  write_bytes_until(connection, [], 30s, _ => false)
+}
+
+// Publishes a message of this size, and returns the frame that its subscribers should get.
+fn publish_frame(connection: Str, sequence: u32, size: Size) -> List<u8> {
+  payload = "x".repeat(size)
+  tick = publish(connection, payload).trim().strip_prefix("ok ")?.to_int() else panic("refused")
+  frame(sequence, u32(tick), payload)
+}
+
+// Returns how long the broker took to exit.
+fn shut_down() -> Duration {
+  since = checkpoint()
+  send_sigterm()
+  expect since.exit_codes() == [0]
+  Duration.from_ms(checkpoint().at - since.at)
+}
+
+test "a shutdown ticks on until a reserved message has left, and not until its deadline" {
+  with_server(tick: 10ms, () => {
+    (size, deadline, sending_time) = each((7988, 400, 4s), (1988, 100_000, 1s))
+    expect send("rig", "declare dump {size} {deadline}\n") == "ok\n"
+    expect send("desk", "subscribe dump radio {deadline}\n") == "ok\n"
+    whole = publish_frame("rig", sequence: 0, Size(size))
+
+    // The reply to the message took 100 ms of its time.
+    (time, stream) = tasks.all(shut_down, () => read_to_end("desk"))
+    expect stream.bytes() == whole and stream.is_closed()
+    expect sending_time - 150ms <= time <= sending_time + 150ms
+  })
+}
+
+test "neither an unreserved backlog nor a half-sent message holds up a shutdown" {
+  with_server(tick: 10ms, () => {
+    expect send("rig", "declare dump 7988 400\n") == "ok\n"
+    expect send("archive", "subscribe dump radio\n") == "ok\n"
+    expect send("other", "declare note 8 1\npublish 5\n17") == "ok\n"
+    whole = publish_frame("rig", sequence: 0, 7988)
+
+    (time, stream) = tasks.all(shut_down, () => read_to_end("archive"))
+    expect whole.starts_with(stream.bytes()) and stream.bytes().size >= 4000
+    expect stream.is_closed()
+    expect 2s <= time <= 2600ms
+  })
+}
+
+test "a shutdown doesn't wait for a reserved subscriber that has left" {
+  with_server(tick: 10ms, () => {
+    expect send("rig", "declare dump 7988 400\n") == "ok\n"
+    expect send("desk", "subscribe dump radio 400\n") == "ok\n"
+    _ = publish_frame("rig", sequence: 0, 7988)
+
+    (time, _) = tasks.all(shut_down, () => {
+      wait(1s)
+      close("desk")
+    })
+
+    expect time < 1500ms
   })
 }
 

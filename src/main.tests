@@ -1,4 +1,5 @@
 // These tests run the real main on a simulated network and clock.
+import random
 import runtime
 import tasks
 import server/scenarios { checkpoint, close, send_sigterm, wait, write_bytes, write_bytes_until }
@@ -389,6 +390,50 @@ test "a shutdown doesn't wait for a reserved subscriber that has left" {
     })
 
     expect time < 1500ms
+  })
+}
+
+data Reservation { connection: Text, expected: List<u8> }
+
+// Adds a topic with one reserved subscriber, if the radio has room, and returns what it's owed.
+fn reserve_and_publish(topic: Str, size: Size, deadline: Int) -> Reservation? {
+  expect send(topic, "declare {topic} {size} 1000\n") == "ok\n"
+  connection = "{topic}-desk"
+  if send(connection, "subscribe {topic} radio {deadline}\n") != "ok\n" { return none }
+  Reservation { connection, expected: publish_frame(topic, sequence: 0, size) }
+}
+
+test "whoever else is connected, a shutdown sends what's reserved, and then ends promptly" (
+  seed: u64,
+) {
+  var rng = random.new(seed)
+  tick = [100ms, 700ms, 2200ms][rng.below(3)]
+  messages = List.filled_by(rng.below(4), _ => (rng.below(50), 1 + rng.below(20)))
+  bystanders = ["subscribe log radio\n", "subscribe log radio 100000\n", "clo", "clock\n"].filter(
+    _ => rng.below(2) == 0
+  )
+
+  with_server(tick, () => {
+    expect send("logger", "declare log 5000 100000\n") == "ok\n"
+    for at, request in bystanders {
+      _ = send("bystander-{at}", request)
+      if at == 0 and request.ends_with("radio\n") { _ = publish_frame("logger", sequence: 0, 5000) }
+    }
+
+    var reservations = List<Reservation>()
+    for at, (size, deadline) in messages {
+      if reserve_and_publish("strain-{at}", Size(size), deadline) is some(reservation) {
+        reservations.push(reservation)
+      }
+    }
+
+    // Reserved traffic has the whole link, which carries 20 bytes a tick.
+    sending_time = tick * reservations.sum(each => each.expected.size).ceil_div(20)
+    expect shut_down() <= max(sending_time, 2s) + 600ms
+    for reservation in reservations {
+      stream = read_to_end(reservation.connection)
+      expect stream.bytes() == reservation.expected and stream.is_closed()
+    }
   })
 }
 

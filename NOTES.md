@@ -5,9 +5,6 @@
   bytes, and up to 256 KiB plus what TCP holds is written at once when it reads again. So on the wire,
   that moment can exceed the link's capacity, and delay others on a link that's really that narrow.
   The alternative is to disconnect a subscriber as soon as it's a few ticks behind.
-- **Should a shutdown wait for every accepted message?** It waits two seconds, and a message with a
-  longer deadline can be lost. The alternative is to tick until the reserved queues are empty, which
-  could take as long as the longest deadline.
 - **Who states a link's capacity?** The operator does, when the broker starts. A subscriber only
   names a link, so it can't promise itself room that the wire doesn't have.
 - **What happens to a message that breaks its declaration?** It's refused, and its publisher is told
@@ -33,6 +30,8 @@
 6. My messages arrive whole, in order and once each, and only from the topic that I asked for.
 7. Unreserved traffic, however much of it there is, can't use up the memory that's kept for my
    reserved measurements.
+8. A message for which I was told `ok` leaves by its deadline for each reserved subscriber that stays
+   and reads, even if the broker is told to shut down.
 
 ## Other rules
 - Ticks that the machine misses aren't made up, so under load a deadline stretches in real time. A
@@ -62,5 +61,7 @@
   TCP gives up on it. If its connection is idle, that takes 100 to 200 seconds.
 - A connection whose first line looks like HTTP is closed with no reply. That includes an unreserved
   subscription to a link named `HTTP/1.1`.
-- On SIGTERM, ticks go on for up to two seconds to send what was accepted. The rest is lost. New
-  messages are refused from the first of those ticks.
+- A shutdown closes a publisher that's between commands at once. One that's partway through a message
+  gets `refused closing`, if it finishes before the broker exits.
+- While a shutdown waits for reserved subscribers, unreserved backlogs go on getting the spare room,
+  even after their two seconds. One that's cut short may end partway through a frame.

@@ -39,6 +39,7 @@ pub shared port Hub = Broker {
   finish_write,
   unsubscribe,
   finish_idle_streams,
+  has_reservations,
 }
 
 // What the ticks have sent to a subscriber, and its own task has yet to write. A tick never waits
@@ -489,6 +490,24 @@ pub fn Broker.finish_idle_streams(edit self) {
       output_ready(id).wake_all()
     }
   }
+}
+
+// A reservation lasts until its stream has written its last bytes, or its subscriber has left or
+// been cut off.
+pub fn Broker.has_reservations(self) -> Bool {
+  claim result or every _, link in @links { link.reserved.lanes.size == 0 }
+  claim result or every _, each in @subscriptions { not each.is_reserved or each.is_cut_off() }
+
+  prove every _, link in @links {
+    if link.reserved.lanes.first() is some(lane) {
+      link.topic_of(lane.subscriber) is not none
+        and @subscriptions.get(lane.subscriber) is some(holder)
+        and holder.is_reserved
+        and not holder.is_cut_off()
+    }
+  }
+
+  @subscriptions.any((_, each) => each.is_reserved and each.output.state is not :cut_off)
 }
 
 pub fn Broker.unsubscribe(edit self, id: SubscriberId) {

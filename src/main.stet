@@ -7,6 +7,7 @@ import tasks
 import server/listener
 import ./broker { Broker, Hub }
 import ./link { LinkSetting }
+import ./shutdown
 import ./talk
 import ./ticker
 
@@ -23,14 +24,16 @@ data Options is cli.Cli {
 fn main() {
   Options { listen: address, link: links, tick } = cli.read<Options>("lanes")
   with Hub = Broker.new(links) {
-    has_listened = listener.serve(
-      address.host,
-      address.port,
-      talk.options,
-      port => Console.line("listening on {address.line_with_port(port)}"),
-      connection => talk.handle_connection(edit connection, tick),
-      talk.send_goodbye,
-      background: () => ticker.run(tick),
+    has_listened = shutdown.limit(
+      () => listener.serve(
+        address.host,
+        address.port,
+        talk.options,
+        port => Console.line("listening on {address.line_with_port(port)}"),
+        connection => talk.handle_connection(edit connection, tick),
+        talk.send_goodbye,
+        background: () => ticker.run(tick),
+      )
     )
     if not has_listened { tasks.quit(1) }
   }

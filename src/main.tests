@@ -316,10 +316,10 @@ test "while memory is short, new messages are refused and use up nothing, and ol
 
 fn is_closed(connection: Str) -> Bool { write_bytes(connection, [], 50ms).is_closed() }
 
-test "a shutdown goes on ticking for two seconds, and no longer" {
+test "a shutdown goes on ticking for two seconds for an unreserved backlog, and no longer" {
   with_server(() => {
     expect send("logger", "declare log 1000 100\n") == "ok\n"
-    expect send("archive", "subscribe log radio {each("100", "")}\n") == "ok\n"
+    expect send("archive", "subscribe log radio\n") == "ok\n"
     page = "x".repeat(1000)
     expect publish("logger", page) == "ok 0\n"
 
@@ -390,6 +390,55 @@ test "a shutdown doesn't wait for a reserved subscriber that has left" {
     })
 
     expect time < 1500ms
+  })
+}
+
+test "a shutdown waits for a reserved subscriber that has paused, and refuses new messages" {
+  with_server(() => {
+    expect send("camera", "declare video 60000 1\n") == "ok\n"
+    expect send("desk", "subscribe video cable 1\n") == "ok\n"
+    var unread = List<u8>()
+    for sequence in 0..4 {
+      unread.extend(publish_frame("camera", u32(sequence), 60_000))
+      next_tick()
+    }
+
+    expect send("camera", "publish 5\n17") == ""
+    (time, stream) = tasks.all(shut_down, () => {
+      wait(1s)
+      expect send("camera", ".25\n") == "refused closing\n"
+      wait(19s)
+      read_to_end("desk")
+    })
+
+    expect stream.bytes() == unread and stream.is_closed()
+    expect time < 21s
+  })
+}
+
+test "a shutdown doesn't wait for a reserved subscriber once it's cut off for not reading" {
+  with_server(tick: 100ms, () => {
+    expect send("camera", "declare video 60000 1\n") == "ok\n"
+    expect send("stalled", "subscribe video cable 1\n") == "ok\n"
+    for sequence in 0..10 { _ = publish_frame("camera", u32(sequence), 60_000) }
+
+    expect shut_down() <= 2600ms
+  })
+}
+
+test "a reserved subscriber that's owed nothing doesn't make a shutdown wait for a tick" {
+  with_server(tick: 1m, () => {
+    expect send("rig", "declare strain 8 1\npub") == "ok\n"
+    expect send("desk", "subscribe strain cable 1\n") == "ok\n"
+    expect send("latecomer", "subscribe strain cable 1") == ""
+
+    is_coming = each(true, false)
+    (time, _) = tasks.all(shut_down, () => {
+      wait(1s)
+      if is_coming { expect send("latecomer", "\n") == "ok\n" }
+    })
+
+    expect time <= 2600ms
   })
 }
 

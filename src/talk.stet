@@ -10,7 +10,7 @@ import ./terms { Declaration, Name, Payload, PayloadSize, SubscriberId }
 pub const options: listener.Options = listener.Options {
   files_per_connection: 0,
   read_timeout: 60s,
-  shutdown_timeout: 2600ms,  // The listener keeps the last 600 ms for itself.
+  shutdown_timeout: forever,  // `shutdown.limit` ends it.
   limits: tasks.Limits { cpu: :per_slice(10s) },
 }
 
@@ -123,6 +123,9 @@ fn stream(edit connection: Connection, take subscriber: Subscriber) {
   claim before Hub.finish_write(id) {
     id == subscriber.id and Connection.send.calls.size == Hub.take_output.calls.size + 1
   }
+
+  // A latecomer is owed nothing, and mustn't hold up a shutdown until the next tick.
+  if listener.is_draining() { Hub.finish_idle_streams() }
 
   id = subscriber.id
   connection.send("ok\n")

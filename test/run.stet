@@ -248,12 +248,40 @@ fn check_one_topic_with_both_kinds(port: net.Port) {
   for archive in archives { check_some_frames(read_arrived(archive), accepted_at, wave) }
 }
 
-fn with_broker<E>(
-  port: net.Port,
-  memory: Str,
-  links: Str = "--link radio=100 --link cable=1000000",
-  run_checks: fn() fails E,
-) {
+// Only a real socket can tell a clean end from a reset.
+fn check_shutdown_sends_everything(port: net.Port) {
+  server = start_broker(port, memory: "1G", links: "--link radio=20")
+  rig = open(port, "declare dump 7988 400")
+  desk = open(port, "subscribe dump radio 400")
+
+  dump = List.filled(7988, u8('x'))
+  start = Clock.monotonic()
+  tick = publish(rig, dump)
+  stop_broker(server, 30s)
+  if Clock.monotonic() - start < 3990ms { panic("the link ran faster than its capacity") }
+
+  check_first_frame(desk, tick, dump)
+  if desk.next() is not none { panic("a stream went on after its last frame") }
+}
+
+// The frames leave just before their two seconds are up, and are more than the archive's system
+// takes unread. Left to itself, the listener would wait two seconds more for that.
+fn check_unread_bytes_dont_hold_up_a_shutdown(port: net.Port) {
+  server = start_broker(port, memory: "1G", links: "--link radio=1100")
+  logger = open(port, "declare log {largest} 1")
+  archive = open(port, "subscribe log radio")
+  page = List.filled(largest, u8('x'))
+  var accepted_at = List<Int>()
+  for _ in 0..3 {
+    accepted_at.push(publish(logger, page))
+    wait_for_next_tick(logger)
+  }
+
+  stop_broker(server, 3s)
+  check_some_frames(read_bytes(archive, header_size + largest), accepted_at, page)
+}
+
+fn start_broker(port: net.Port, memory: Str, links: Str) -> exec.Child {
   program = Env.get("PROGRAM") else panic("PROGRAM isn't set")
   arguments: List<Text> = "--listen 127.0.0.1:{port} {links}".words().map(word => copy word)
   :started(server) = exec.start(exec.any_program(program, arguments), exec.Start {
@@ -263,9 +291,22 @@ fn with_broker<E>(
   }) else panic("the broker didn't start")
 
   if Exec.stream(server, :output)?.next() is none { panic("the broker didn't start") }
+  server
+}
 
+fn stop_broker(server: exec.Child, limit: Duration) {
+  if exec.stop(server, :term, limit) is not :exited(0) { panic("the broker didn't stop cleanly") }
+}
+
+fn with_broker<E>(
+  port: net.Port,
+  memory: Str,
+  links: Str = "--link radio=100 --link cable=1000000",
+  run_checks: fn() fails E,
+) {
+  server = start_broker(port, memory, links)
   run_checks()
-  if exec.stop(server, :term, 10s) is not :exited(0) { panic("the broker didn't stop cleanly") }
+  stop_broker(server, 10s)
 }
 
 fn main() {
@@ -283,4 +324,7 @@ fn main() {
   with_broker(port, memory: "64M", links: "--link radio=100 --link cable=5000", () => {
     check_one_topic_with_both_kinds(port)
   })
+
+  check_shutdown_sends_everything(port)
+  check_unread_bytes_dont_hold_up_a_shutdown(port)
 }

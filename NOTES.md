@@ -1,19 +1,6 @@
 # Notes
 
 ## Open questions
-- **May a subscriber that paused catch up in a burst?** It does. Ticks go on charging the link for its
-  bytes, and up to 256 KiB plus what TCP holds is written at once when it reads again. So on the wire,
-  that moment can exceed the link's capacity, and delay others on a link that's really that narrow.
-  The alternative is to disconnect a subscriber as soon as it's a few ticks behind.
-- **Who states a link's capacity?** The operator does, when the broker starts. A subscriber only
-  names a link, so it can't promise itself room that the wire doesn't have.
-- **What happens to a message that breaks its declaration?** It's refused, and its publisher is told
-  why. It isn't delayed, and it isn't passed on as unreserved traffic.
-- **Which bytes count against a link?** Every byte of a subscriber's stream, headers included. The
-  one-line replies to commands don't, since a full link could never carry a refusal. Nor do TCP's
-  own headers, so state a capacity that leaves room for both.
-- **Who may connect?** SPEC.md names no accounts, so anyone who can reach the port may publish or
-  reserve. The broker belongs on the rig's own network.
 - **Should unreserved subscribers share their part of the memory evenly?** They don't: it goes to
   whichever message comes first. So backlogs on a narrow link, or subscribers that have stopped
   reading, can make a prompt unreserved subscriber on another link miss messages. The alternative is a
@@ -34,6 +21,15 @@
    and reads, even if the broker is told to shut down.
 
 ## Other rules
+- The operator states a link's capacity, when the broker starts. A subscriber only names a link.
+- Every byte of a subscriber's stream counts against its link, headers included. Replies to commands
+  and TCP's own headers don't, so state a capacity that leaves room for both.
+- A message that breaks its declaration is refused, and its publisher is told why. It isn't delayed,
+  or passed on as unreserved traffic.
+- There's no sign-in. Anyone who can reach the port may publish or reserve, so the broker belongs on
+  the rig's own network.
+- A subscriber that paused may catch up in a burst, of up to 256 KiB plus what TCP holds. On the wire,
+  that can exceed the link's capacity. The promise is about what ticks send.
 - Ticks that the machine misses aren't made up, so under load a deadline stretches in real time. A
   tick that's only a little late is followed by one that's on time.
 - There's no allowance for jitter. A publisher should declare a shorter interval than it aims for.

@@ -231,8 +231,7 @@ pub fn Broker.declare(edit self, name: Name, declaration: Declaration) -> Declar
 // What's already queued, on any topic, has yet to be copied to an output too.
 pub fn Broker.memory_to_publish(self, topic: Str, size: PayloadSize) -> Int {
   // No message is refused for the sake of unreserved subscribers.
-  spec has_no_reservations = every _, each in @subscriptions { not each.is_reserved }
-  claim if has_no_reservations { result == 0 }
+  claim if every _, subscription in @subscriptions { not subscription.is_reserved } { result == 0 }
 
   frame_size = header_size + size
   var total = 0
@@ -243,8 +242,6 @@ pub fn Broker.memory_to_publish(self, topic: Str, size: PayloadSize) -> Int {
   }
 
   for _, link in @links {
-    invariant if has_no_reservations { total == 0 }
-
     prove if link.reserved.lanes.first() is some(lane) {
       link.topic_of(lane.subscriber) is not none and @subscriptions[lane.subscriber].is_reserved
     }

@@ -94,12 +94,5 @@ proof fn lanes_are_reserved(
 
   claim unreserved_part(deliveries, subscriptions) <= total_size(deliveries[lanes.size..])
 
-  prove every lane in lanes { link.reserved.lane_of(lane.subscriber) is not none }
-  prove every lane in lanes { link.topic_of(lane.subscriber) is not none }
-  prove every each in deliveries[..lanes.size] {
-    subscriptions.get(each.subscriber)?.is_reserved == true
-  }
-
   prove unreserved_part(deliveries[..lanes.size], subscriptions) == 0
-  prove deliveries == deliveries[..lanes.size] + deliveries[lanes.size..]
 }

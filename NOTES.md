@@ -1,14 +1,12 @@
 # Notes
 
 ## Open questions
-- **Should unreserved subscribers share their part of the memory evenly?** They don't: it goes to
-  whichever message comes first. So backlogs on a narrow link, or subscribers that have stopped
-  reading, can make a prompt unreserved subscriber on another link miss messages. The alternative is a
-  share for each link or subscriber, which may be too small for one large message.
+None.
 
 ## Rules that must always hold
 1. A message that the broker accepted leaves for each reserved subscriber by its deadline, counted
-   in broker ticks, whoever else comes, goes or publishes.
+   in broker ticks, whoever else comes, goes or publishes, and even if all publishers use all their
+   slack at once.
 2. A publisher that exceeds its declaration can't make anyone else's reserved traffic late.
 3. No tick sends more bytes over a link than the link allows.
 4. If I'm refused and offered a looser deadline, that deadline would be accepted. If I'm offered
@@ -19,6 +17,12 @@
    reserved measurements.
 8. A message for which I was told `ok` leaves by its deadline for each reserved subscriber that stays
    and reads, even if the broker is told to shut down.
+9. If each of my messages comes between 0 and SLACK ticks after its place on a timetable of one per
+   INTERVAL, none is refused as too soon.
+10. While my topic lasts, from any tick to N ticks later, it has no more than
+    1 + (N + SLACK) ÷ INTERVAL messages accepted.
+11. Bursts, of however small or large messages, never cost anyone a connection or an accepted message
+    for want of memory.
 
 ## Other rules
 - The operator states a link's capacity, when the broker starts. A subscriber only names a link.
@@ -32,9 +36,14 @@
   that can exceed the link's capacity. The promise is about what ticks send.
 - Ticks that the machine misses aren't made up, so under load a deadline stretches in real time. A
   tick that's only a little late is followed by one that's on time.
-- There's no allowance for jitter. A publisher should declare a shorter interval than it aims for.
-- A topic lasts while it has a publisher or a subscriber. Meanwhile it keeps its terms, its sequence
-  numbers and the time of its last message, even if its publisher reconnects.
+- A topic has a mark, which starts at 0. A message is too soon before the mark minus the topic's slack,
+  and one that's accepted moves the mark to an interval past the later of its tick and the old mark.
+  One that's refused, for any reason, moves nothing.
+- A declaration whose burst is over 256 KiB is refused as `too_bursty`, ahead of `taken` and `mismatch`.
+- While nothing is queued on its link, a subscription counts as 1 + SLACK ÷ INTERVAL largest frames
+  (not rounded down) due at its deadline, and then its usual rate. Slack never raises that rate.
+- A topic lasts while it has a publisher or a subscriber. Meanwhile it keeps its terms, slack
+  included, its sequence numbers and its mark, even if its publisher reconnects.
 - A subscriber gets only the messages that are accepted after it subscribes. Each subscriber's copy
   counts against the link.
 - When a subscriber leaves, its queued messages are dropped and its room is free at once, apart from
@@ -48,6 +57,9 @@
   every queued reserved message, could take the broker past 70% of its memory limit. That uses up none
   of its publisher's allowance. Once the broker is past 70%, even a message with no reserved
   subscriber is refused.
+- Unreserved subscribers' part of the memory goes to whichever message comes first. So backlogs on a
+  narrow link, or subscribers that have stopped reading, can make a prompt unreserved subscriber on
+  another link miss messages.
 - If there's memory for only some of a message's unreserved copies, the links get them in the order
   that they were stated, and a link's subscribers in the order of their turns. Memory that unreserved
   traffic gives up can be used again from the next tick.

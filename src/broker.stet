@@ -124,7 +124,7 @@ spec fn Broker.keeps_topics_as_they_are(self, before: Broker) -> Bool {
   every name, was in before.topics {
     if @topics.get(name) is some(kept) {
       kept.declaration == was.declaration
-        and kept.next_allowed == was.next_allowed
+        and kept.mark == was.mark
         and kept.next_sequence == was.next_sequence
     }
   }
@@ -182,7 +182,7 @@ spec fn is_policed(link: Link, topics: Map<Text, Topic>) -> Bool {
   every lane in link.reserved.lanes {
     topics.get(lane.topic) is some(topic)
       and topic.declaration == lane.declaration
-      and lane.next_allowed <= topic.next_allowed
+      and lane.mark <= topic.mark
   }
 }
 
@@ -287,13 +287,14 @@ pub fn Broker.publish(edit self, name: Str, payload: Payload, allowance: Size) -
   claim old @topics.get(name) is some(terms)
     and (result is :accepted(_))
       == (payload.size <= terms.declaration.largest
-        and @now >= terms.next_allowed
+        and @now >= terms.mark - terms.declaration.slack
         and not @is_closing)
   claim if result is not :accepted(_) { identical(self, old self) }
 
-  // The next one is allowed exactly one interval later.
+  // The mark moves to an interval past the later of this tick and the old mark.
   claim if result is :accepted(tick) {
-    tick == @now and @topics[name].next_allowed == tick + (old @topics)[name].declaration.interval
+    spec was = (old @topics)[name]
+    tick == @now and @topics[name].mark == max(tick, was.mark) + was.declaration.interval
   }
 
   // It takes the next sequence number, and uses up nothing of another topic's.

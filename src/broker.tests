@@ -1,5 +1,6 @@
 // Runs a busy rig against the broker, and judges it only by the replies and bytes that come out.
 import random { Rng }
+import ./terms { Slack }
 
 const ample: Size = 1 << 40
 const link_names: List<Name> = ["radio", "cable"]
@@ -9,8 +10,17 @@ data Sensor {
   name: Name,
   largest: PayloadSize,
   interval: Span,
-  last_sent: Int? = none,
-  count: u32 = 0,
+  slack: Slack,
+  sent_at: List<Int> = [],
+}
+
+// From any tick to N ticks later, it may send 1 + (N + SLACK) ÷ INTERVAL messages.
+fn Sensor.may_send(self, now: Int) -> Bool {
+  for at, tick in @sent_at {
+    if @sent_at.size - at + 1 > 1 + (now - tick + @slack) / @interval { return false }
+  }
+
+  true
 }
 
 // Once `tick` has been sent, the subscriber must have had `size` bytes in all.
@@ -27,6 +37,7 @@ data Desk {
 }
 
 type Rig {
+  has_slack: Bool,
   broker: Broker,
   links: List<LinkSetting>,
   rng: Rng,
@@ -35,18 +46,20 @@ type Rig {
   now: Int = 0,
 }
 
-fn Rig.new(seed: u64) -> Rig {
+fn Rig.new(seed: u64, has_slack: Bool) -> Rig {
   var rng = random.new(seed)
   links = link_names.map(name => LinkSetting { name, capacity: 5 + rng.below(60) })
-  var rig = Rig { broker: Broker.new(links), links, rng }
+  var rig = Rig { has_slack, broker: Broker.new(links), links, rng }
   for name in topic_names { rig.add_sensor(name, longest_interval: 30) }
   rig
 }
 
 fn Rig.add_sensor(edit self, name: Name, longest_interval: Span) {
-  declaration = Declaration { largest: @rng.below(90), interval: 1 + @rng.below(longest_interval) }
-  expect @broker.declare(name, declaration) == :declared
-  @sensors.push(Sensor { name, largest: declaration.largest, interval: declaration.interval })
+  largest: PayloadSize = @rng.below(90)
+  interval: Span = 1 + @rng.below(longest_interval)
+  slack: Slack = if @has_slack and @rng.below(4) > 0 { @rng.below(4 * interval + 1) } else { 0 }
+  expect @broker.declare(name, Declaration { largest, interval, slack }) == :declared
+  @sensors.push(Sensor { name, largest, interval, slack })
 }
 
 // Reserved subscribers take the tightest deadline on offer, which keeps the links close to full.
@@ -86,18 +99,17 @@ fn Rig.publish(edit self, at: Size) {
   edit sensor = @sensors[at]
   size = if @rng.below(4) == 0 { @rng.below(sensor.largest + 3) } else { sensor.largest }
   payload = List.filled_by(size, _ => u8(@rng.below(256)))
-  is_rested = if sensor.last_sent is some(last) { @now - last >= sensor.interval } else { true }
   memory = @broker.memory_to_publish(sensor.name, size)
   reply = @broker.publish(sensor.name, payload, ample)
-  if size > sensor.largest or not is_rested {
+  if size > sensor.largest or not sensor.may_send(@now) {
     expect reply is :refused(_)
     return
   }
 
   expect reply == :accepted(@now)
-  frame = concat([u32(size).be_bytes(), sensor.count.be_bytes(), u32(@now).be_bytes(), payload])
-  sensor.last_sent = @now
-  sensor.count += 1
+  sequence = u32(sensor.sent_at.size)
+  frame = concat([u32(size).be_bytes(), sequence.be_bytes(), u32(@now).be_bytes(), payload])
+  sensor.sent_at.push(@now)
   for edit desk in @desks {
     if desk.topic != sensor.name { continue }
     desk.expected.extend(frame)
@@ -112,6 +124,10 @@ fn Rig.publish(edit self, at: Size) {
   } else {
     desk.expected.size - desk.received
   })
+}
+
+fn Rig.publish_burst(edit self, at: Size) {
+  for _ in 0..=@sensors[at].slack / @sensors[at].interval { @publish(at) }
 }
 
 fn Rig.tick(edit self) {
@@ -139,9 +155,11 @@ fn Rig.tick(edit self) {
   }
 }
 
+// Sensors with slack save it up for a while, and then all use it at once.
 fn Rig.step(edit self) {
   for at in 0..@sensors.size {
-    if @rng.below(4) > 0 { @publish(at) }
+    is_saving = @sensors[at].slack > 0 and @now % 50 >= 15
+    if not is_saving and @rng.below(4) > 0 { @publish_burst(at) }
   }
 
   @tick()
@@ -150,7 +168,7 @@ fn Rig.step(edit self) {
 test "while subscribers come and go and publishers overrun, no promise or link is broken" (
   seed: u64,
 ) {
-  var rig = Rig.new(seed)
+  var rig = Rig.new(seed, has_slack: each(false, true))
   for _ in 0..150 {
     if rig.rng.below(2) == 0 { rig.leave() }
     for _ in 0..rig.rng.below(4) { rig.join() }
@@ -158,7 +176,7 @@ test "while subscribers come and go and publishers overrun, no promise or link i
   }
 }
 
-// A new sensor is subscribed to as tightly as the radio allows, and at once sends its rare message.
+// A new sensor is subscribed to as tightly as the radio allows, and at once sends its rare burst.
 fn Rig.raise_alarm(edit self) {
   topic: Name = "alarm-{@sensors.size}"
   @add_sensor(topic, longest_interval: 10_000)
@@ -172,7 +190,7 @@ fn Rig.raise_alarm(edit self) {
   }
 
   if reply is :subscribed(id) { @desks.push(Desk { id, topic, link: "radio", deadline }) }
-  @publish(@sensors.size - 1)
+  @publish_burst(@sensors.size - 1)
 }
 
 fn Rig.dismiss_served(edit self) {
@@ -183,10 +201,10 @@ fn Rig.dismiss_served(edit self) {
   @desks.retain(desk => not desk.promises.is_empty())
 }
 
-// In the test above, frequent messages make the check so cautious that there's always slack. Here
-// there's none, so a newcomer that's given a leaver's room too soon makes someone else late.
+// In the test above, frequent messages make the check so cautious that there's always spare room.
+// Here there's none, so a newcomer that's given a leaver's room too soon makes someone else late.
 test "a run of subscribers that each take one message and leave makes nobody late" (seed: u64) {
-  var rig = Rig.new(seed)
+  var rig = Rig.new(seed, has_slack: each(false, true))
   for _ in 0..30 {
     for _ in rig.desks.size..4 { rig.raise_alarm() }
     rig.tick()

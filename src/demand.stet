@@ -4,23 +4,34 @@
 // The bytes that one subscription can have due rise in steps, one for each message. The check uses
 // the straight line over the tops of those steps, which makes it conservative, and quick.
 
-import ./terms { Capacity, Declaration, Span, max_frame_size, max_span }
+import ./terms { Capacity, Declaration, Slack, Span, max_frame_size, max_span }
 
-// Rates are in parts of a byte per tick, and are rounded up. This number is divisible by 1 to 16,
+// Bursts and rates are in parts of a byte, and are rounded up. This number is divisible by 1 to 16,
 // so most short intervals need no rounding.
 pub const parts_per_byte = 720_720
 
 pub type Rate = Int where 0 <= it <= max_frame_size * parts_per_byte
-pub type Burst = Int where 0 <= it <= max_frame_size
+pub type Burst = Int where 0 <= it <= (1 + max_span) * max_frame_size * parts_per_byte
 pub type Delay = Int where 0 <= it <= 2 * max_span
 
-// At most `burst` bytes fall due `delay` ticks from now, and at most `rate` in each tick after
+// At most `burst` falls due `delay` ticks from now, and at most `rate` in each tick after
 // that.
 pub data Demand { burst: Burst, delay: Delay, rate: Rate }
 
 // The most that a subscription can demand, whenever it starts to.
 pub fn worst_case(declaration: Declaration, deadline: Span) -> Demand {
-  Demand { burst: declaration.largest_frame(), delay: deadline, rate: rate_of(declaration) }
+  Demand {
+    burst: declaration.largest_frame() * parts_per_byte
+      + head_start(declaration, declaration.slack),
+    delay: deadline,
+    rate: rate_of(declaration),
+  }
+}
+
+// How much more a publisher can send by running `slack` ticks ahead. It isn't the rate times the
+// slack, which would multiply the rate's rounding.
+pub fn head_start(declaration: Declaration, slack: Slack) -> Int {
+  (declaration.largest_frame() * parts_per_byte * slack).ceil_div(declaration.interval)
 }
 
 pub fn rate_of(declaration: Declaration) -> Rate {
@@ -35,7 +46,7 @@ pub spec data Horizon { ticks: Int }
 pub spec fn Demand.parts_due(self, ticks: Int) -> Int {
   claim result >= 0
 
-  if ticks < @delay { 0 } else { @burst * parts_per_byte + @rate * (ticks - @delay) }
+  if ticks < @delay { 0 } else { @burst + @rate * (ticks - @delay) }
 }
 
 pub spec fn total_due(demands: [Demand], ticks: Int) -> Int {
@@ -78,7 +89,7 @@ fn sorted_fit(demands: [Demand], capacity: Capacity) -> Bool {
 
     proof grows_linearly(demands[..at], ticks, demand.delay)
     proof one_more(demands[..at], demand, capacity)
-    due += rate * (demand.delay - ticks) + demand.burst * parts_per_byte
+    due += rate * (demand.delay - ticks) + demand.burst
     rate += demand.rate
     ticks = demand.delay
     if rate > supply or due > supply * ticks {

@@ -1,18 +1,25 @@
 // One reserved subscription, and the messages that it has yet to be sent. Each subscriber has a
 // connection of its own, so a frame can be cut at any byte and resumed in a later tick at no cost.
 
-import ./demand { Demand, Horizon, parts_per_byte }
-import ./terms { Declaration, Frame, Name, Span, SubscriberId, Tick }
+import ./demand { Demand, Horizon, head_start, parts_per_byte }
+import ./terms { Declaration, Frame, Name, Slack, Span, SubscriberId, Tick }
 
-// `due` is the last tick in which the frame's final byte may leave.
-pub data Message { frame: Frozen<Frame>, due: Int }
+pub data Message {
+  frame: Frozen<Frame>,
+  due: Int,           // the last tick in which the frame's final byte may leave
+  slack_left: Slack,  // how much of its publisher's slack it didn't use
+}
+
+// When it would have been due, had it used all of the slack.
+spec fn Message.soonest_due(self) -> Int { @due - @slack_left }
 
 pub type Lane {
   pub readonly subscriber: SubscriberId,
   pub readonly topic: Name,
   pub readonly declaration: Declaration,
   pub readonly deadline: Span,
-  pub readonly next_allowed: Int = 0,  // the first tick in which another message may arrive
+  // like its topic's, but moved only by the messages that it's been given
+  pub readonly mark: Int = 0,
   pub readonly queue: Deque<Message> = Deque(),
   pub readonly sent: Size = 0,  // how many bytes of the first message have left
   pub readonly unsent_size: Int = 0,
@@ -23,13 +30,17 @@ pub type Lane {
   // What's queued obeyed the declaration, in its size and in its spacing.
   claim every message in @queue.items() {
     message.frame.size <= @declaration.largest_frame()
-      and message.due + @declaration.interval <= @next_allowed + @deadline
+      and message.slack_left <= @declaration.slack
+      and message.soonest_due() + @declaration.interval <= @next_allowed() + @deadline
   }
   claim is_spaced(@queue.items(), @declaration.interval)
 
 spec fn is_spaced(messages: [Message], interval: Int) -> Bool {
   every later in 0..messages.size {
-    every earlier in 0..later { messages[earlier].due + interval <= messages[later].due }
+    every earlier in 0..later {
+      messages[earlier].due <= messages[later].due
+        and messages[earlier].soonest_due() + interval <= messages[later].soonest_due()
+    }
   }
 }
 
@@ -46,10 +57,18 @@ pub fn Lane.worst_case(self) -> Demand { demand.worst_case(@declaration, @deadli
 
 pub fn Lane.next_due(self) -> Int? { @queue.first()?.due }
 
+// The first tick in which another message may arrive.
+pub spec fn Lane.next_allowed(self) -> Int { @mark - @declaration.slack }
+
+// How much of the slack the next message leaves unused, if it comes as soon as it may.
+fn Lane.slack_left(self, now: Tick) -> Slack {
+  max(@declaration.slack - (max(@mark, now) - now), 0)
+}
+
 // No message is overdue, and none arrived in the future.
 pub spec fn Lane.is_on_time(self, now: Int) -> Bool {
-  @next_allowed <= now + @declaration.interval
-    and every message in @queue.items() { message.due > now }
+  @next_allowed() <= now + @declaration.interval
+    and every message in @queue.items() { now < message.due <= now + @deadline }
 }
 
 pub spec fn Lane.has_message_due_by(self, tick: Int) -> Bool {
@@ -60,16 +79,17 @@ pub spec fn Lane.has_message_due_by(self, tick: Int) -> Bool {
 pub spec fn Lane.owed(self, now: Int, ticks: Int) -> Int {
   claim result >= 0
 
-  (burst, delay) = if @queue.size > 0 {
-    (@queue[0].frame.size - @sent, @queue[0].due - now)
+  (size, delay, slack) = if @queue.size > 0 {
+    (@queue[0].frame.size - @sent, @queue[0].due - now, Int(@queue[0].slack_left))
   } else {
-    (@declaration.largest_frame(), max(@next_allowed - now, 0) + @deadline)
+    unused = max(@declaration.slack - max(@mark - now, 0), 0)
+    (@declaration.largest_frame(), max(@next_allowed() - now, 0) + @deadline, unused)
   }
 
   if ticks < delay {
     0
   } else {
-    burst * parts_per_byte + @worst_case().rate * (ticks - delay)
+    size * parts_per_byte + head_start(@declaration, slack) + @worst_case().rate * (ticks - delay)
   }
 }
 
@@ -79,12 +99,15 @@ pub fn Lane.outlook(self, now: Tick) -> Demand {
   claim every horizon: Horizon { result.parts_due(horizon.ticks) == @owed(now, horizon.ticks) }
   claim result.rate == @worst_case().rate
 
-  worst = @worst_case()
-  if @queue.first() is some(message) {
-    Demand { ..worst, burst: message.frame.size - @sent, delay: message.due - now }
+  (size, delay, slack) = if @queue.first() is some(message) {
+    (message.frame.size - @sent, message.due - now, message.slack_left)
   } else {
-    Demand { ..worst, delay: max(@next_allowed, now) - now + @deadline }
+    wait = max(max(@mark, now) - now - @declaration.slack, 0)
+    (@declaration.largest_frame(), wait + @deadline, @slack_left(now))
   }
+
+  // The head start covers the rest of a burst, whether that's queued or yet to come.
+  Demand { ..@worst_case(), burst: size * parts_per_byte + head_start(@declaration, slack), delay }
 }
 
 // The bytes that are waiting to leave, in order.
@@ -104,12 +127,12 @@ pub spec fn Lane.has_terms_of(self, other: Lane) -> Bool {
 
 // Whether a frame of this size that arrives now obeys the declaration.
 pub spec fn Lane.allows(self, frame_size: Int, now: Int) -> Bool {
-  frame_size <= @declaration.largest_frame() and now >= @next_allowed
+  frame_size <= @declaration.largest_frame() and now >= @next_allowed()
 }
 
 pub spec fn Lane.has_queued(self, frame: Frozen<Frame>, now: Int, before: Lane) -> Bool {
   @has_terms_of(before)
-    and @next_allowed == now + @declaration.interval
+    and @mark == max(before.mark, now) + @declaration.interval
     and @unsent() == before.unsent() + frame.value
     and @queue.items().last() is some(message)
     and message.due == now + @deadline
@@ -118,7 +141,7 @@ pub spec fn Lane.has_queued(self, frame: Frozen<Frame>, now: Int, before: Lane) 
 }
 
 pub fn Lane.enqueue(edit self, frame: Frozen<Frame>, now: Tick) {
-  proved require @allows(frame.size, now)
+  proved require @allows(frame.size, now), @is_on_time(now)
   claim @has_queued(frame, now, old self)
 
   // The message was already counted among those that might arrive.
@@ -127,8 +150,8 @@ pub fn Lane.enqueue(edit self, frame: Frozen<Frame>, now: Tick) {
   }
 
   @unsent_size = @unsent_size.checked_add(frame.size) else panic("the queue is all in memory")
-  @queue.push_back(Message { frame, due: now + @deadline })
-  @next_allowed = now + @declaration.interval
+  @queue.push_back(Message { frame, due: now + @deadline, slack_left: @slack_left(now) })
+  @mark = max(@mark, now) + @declaration.interval
 }
 
 // Moves as much of the first message to `output` as fits in `room`, and returns how much that was.
@@ -156,14 +179,14 @@ pub fn Lane.send(edit self, room: Size, edit output: List<u8>) -> Size {
 // had.
 pub spec fn Lane.is_remainder_of(self, before: Lane) -> Bool {
   @has_terms_of(before)
-    and @next_allowed == before.next_allowed
+    and @mark == before.mark
     and @queue.size <= before.queue.size
     and @queue.items() == before.queue.items()[before.queue.size - @queue.size..]
 }
 
 pub spec fn Lane.has_sent(self, size: Int, before: Lane) -> Bool {
   @has_terms_of(before)
-    and @next_allowed == before.next_allowed
+    and @mark == before.mark
     and before.queue.size > 0
     and if before.sent + size == before.queue[0].frame.size {
       @queue.items() == before.queue.items()[1..] and @sent == 0
@@ -174,7 +197,7 @@ pub spec fn Lane.has_sent(self, size: Int, before: Lane) -> Bool {
 
 // Each byte that's sent comes off what's owed, from its message's deadline on.
 pub proof fn sending_pays(before: Lane, after: Lane, size: Int, now: Int, ticks: Int) {
-  require after.has_sent(size, before)
+  require after.has_sent(size, before), before.is_on_time(now)
   claim if before.has_message_due_by(now + ticks) {
     after.owed(now, ticks) <= before.owed(now, ticks) - size * parts_per_byte
   } else {
@@ -186,7 +209,7 @@ pub proof fn sending_pays(before: Lane, after: Lane, size: Int, now: Int, ticks:
     spec next_delay = if after.queue.size > 0 {
       after.queue[0].due - now
     } else {
-      max(after.next_allowed - now, 0) + after.deadline
+      max(after.next_allowed() - now, 0) + after.deadline
     }
 
     // The next message is due at least an interval later, and an interval's rate covers a frame.

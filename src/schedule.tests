@@ -55,3 +55,23 @@ test "a lane is admitted only beside those already there, and leaving frees its 
   expect not schedule.try_lane(4, frame_size: 61, interval: 10, deadline: 1)
   expect schedule.try_lane(5, frame_size: 60, interval: 10, deadline: 1)
 }
+
+test "a burst that's queued behind a leaver still needs its room" {
+  var schedule = Schedule.new(100)
+  shock = Declaration { largest: 88, interval: 1000, slack: 3000 }
+  expect schedule.try_lane(1, frame_size: 100, interval: 1000, deadline: 1)
+  expect schedule.admit(SubscriberId(2), "topic-2", shock, 6)
+  for id in [1, 2, 2, 2, 2] { schedule.publish(id, 100) }
+
+  expect schedule.tick_sizes() == [100, 0]
+  schedule.remove(SubscriberId(1))
+
+  // The burst leaves one tick to spare before it's due, and the newcomer needs one and a half.
+  newcomer = Declaration { largest: 138, interval: 1000 }
+  for tightest in [6, 5, 4, 3] {
+    expect schedule.tightest_deadline(newcomer) == tightest
+    expect schedule.tick_sizes() == [100]
+  }
+
+  expect schedule.tightest_deadline(newcomer) == 2
+}

@@ -22,6 +22,9 @@ pub type Tick = Int where 0 <= it <= 1 << 62
 // An interval or a deadline, in ticks.
 pub type Span = Int where 1 <= it <= max_span
 
+// How many ticks a publisher may run ahead of its steady pace.
+pub type Slack = Int where 0 <= it <= max_span
+
 // The bytes that a link carries in one tick.
 pub type Capacity = Int where 1 <= it <= max_capacity
 
@@ -53,7 +56,8 @@ pub spec fn bytes_for(deliveries: [Delivery], id: SubscriberId) -> [u8] {
   deliveries[at].bytes
 }
 
-// A publisher's promise: no payload over `largest` bytes, and no two less than `interval` apart.
-pub data Declaration { largest: PayloadSize, interval: Span }
+// A publisher's promise: no payload over `largest` bytes, and no message more than `slack` ticks
+// ahead of a steady pace of one per `interval`.
+pub data Declaration { largest: PayloadSize, interval: Span, slack: Slack = 0 }
 
 pub fn Declaration.largest_frame(self) -> Int { header_size + @largest }

@@ -22,7 +22,7 @@ proof fn sending_keeps_up(
   require is_earliest(before, at),
     after.size == before.size,
     after == before.with_item_at(at, after[at])
-  require after[at].has_sent(size, before[at])
+  require after[at].has_sent(size, before[at]), before[at].is_on_time(now)
   require is_keeping_up(before, capacity, now, room, ticks)
   claim is_keeping_up(after, capacity, now, room - size, ticks)
 

@@ -199,12 +199,14 @@ pub fn Broker.new(settings: [LinkSetting]) -> Broker {
 
 pub fn Broker.current_tick(self) -> Tick { @now }
 
-pub type DeclareReply = declared | taken | mismatch(Declaration)
+pub type DeclareReply = declared | too_bursty(most_slack: Int) | taken | mismatch(Declaration)
 
 // A topic has one publisher at a time, so nobody can use up another's allowance. One that outlived
 // its publisher still has subscribers, who were promised its terms.
 pub fn Broker.declare(edit self, name: Name, declaration: Declaration) -> DeclareReply {
   claim match (old @topics).get(name) {
+    _ if declaration.slack > declaration.most_slack() =>
+      result == :too_bursty(declaration.most_slack())
     some(was) if was.has_publisher => result is :taken
     some(was) if was.declaration != declaration => result == :mismatch(was.declaration)
     else => result is :declared
@@ -214,6 +216,9 @@ pub fn Broker.declare(edit self, name: Name, declaration: Declaration) -> Declar
   claim if result is :declared {
     @topics[name].declaration == declaration and @topics[name].has_publisher
   }
+
+  most_slack = declaration.most_slack()
+  if declaration.slack > most_slack { return :too_bursty(most_slack) }
 
   if edit @topics.get(name) is some(topic) {
     if topic.has_publisher { return :taken }

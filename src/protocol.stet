@@ -1,5 +1,5 @@
 // The commands that clients send, and the frames that subscribers get. README.md describes them.
-import ./terms { Declaration, Frame, Name, Payload, PayloadSize, Span, Tick, header_size }
+import ./terms { Declaration, Frame, Name, Payload, PayloadSize, Slack, Span, Tick, header_size }
 
 pub const max_line_size = 256
 
@@ -12,20 +12,24 @@ pub type Command =
 pub fn parse_command(line: [u8]) -> Command? {
   match (try line.utf8()).words().list() {
     ["clock"] => :clock
-    ["declare", topic, largest, interval] => {
-      declaration = Declaration {
-        largest: try parse_payload_size(largest),
-        interval: try parse_span(interval),
-      }
-
-      :declare(try Name.of(topic), declaration)
-    }
+    ["declare", topic, largest, interval] => parse_declare(topic, largest, interval, "0")
+    ["declare", topic, largest, interval, slack] => parse_declare(topic, largest, interval, slack)
     ["publish", size] => :publish(try parse_payload_size(size))
     ["subscribe", topic, link] => :subscribe(try Name.of(topic), try Name.of(link), none)
     ["subscribe", topic, link, deadline] =>
       :subscribe(try Name.of(topic), try Name.of(link), try parse_span(deadline))
     else => none
   }
+}
+
+fn parse_declare(topic: Str, largest: Str, interval: Str, slack: Str) -> Command? {
+  declaration = Declaration {
+    largest: try parse_payload_size(largest),
+    interval: try parse_span(interval),
+    slack: try Slack.of(try slack.parse_digits(10)),
+  }
+
+  :declare(try Name.of(topic), declaration)
 }
 
 fn parse_payload_size(word: Str) -> PayloadSize? { PayloadSize.of(try word.parse_digits(10)) }
@@ -60,6 +64,8 @@ expect parse_command("declare strain 8 {each("0", "-1", "1000001", "999999999999
   is none
 
 expect parse_command("declare {each("a*", "é", "a".repeat(65))} 8 1") is none
-expect parse_command(each("", "declare", "declare strain 8", "declare strain 8 1 1")) is none
+expect parse_command(each("", "declare", "declare strain 8", "declare strain 8 1 1 1")) is none
+expect parse_command("declare strain 8 1 0") == parse_command("declare strain 8 1")
+expect parse_command("declare strain 8 1 {each("-1", "+1", "1.5", "1000001", "some")}") is none
 expect parse_command("publish 0") == :publish(0)
 expect parse_command("publish 65537") is none

@@ -64,8 +64,12 @@ fn declare(edit connection: Connection, topic: Name, declaration: Declaration) -
       connection.send("ok\n")
       return publisher
     }
+    :too_bursty(most_slack) => connection.send("refused too_bursty {most_slack}\n")
     :taken => connection.send("refused taken\n")
-    :mismatch(kept) => connection.send("refused mismatch {kept.largest} {kept.interval}\n")
+    :mismatch(kept) => {
+      slack = if kept.slack > 0 { " {kept.slack}" } else { "" }
+      connection.send("refused mismatch {kept.largest} {kept.interval}{slack}\n")
+    }
   }
 
   none

@@ -9,6 +9,9 @@ pub const max_capacity = 1_000_000
 pub const header_size = 12
 pub const max_frame_size = header_size + max_payload_size
 
+// The most bytes of frames that a topic may publish at once.
+const max_burst_size = 256 << 10
+
 const name_characters =
   ascii_set_where(c => c is 'a'..='z' | 'A'..='Z' | '0'..='9' | '.' | '_' | '-' | '/')
 
@@ -61,3 +64,12 @@ pub spec fn bytes_for(deliveries: [Delivery], id: SubscriberId) -> [u8] {
 pub data Declaration { largest: PayloadSize, interval: Span, slack: Slack = 0 }
 
 pub fn Declaration.largest_frame(self) -> Int { header_size + @largest }
+
+// The most slack with which a burst of the largest frames isn't too large.
+pub fn Declaration.most_slack(self) -> Int {
+  claim every slack: Slack {
+    (slack <= result) == ((1 + slack / @interval) * (12 + @largest) <= 262_144)
+  }
+
+  max_burst_size / @largest_frame() * @interval - 1
+}

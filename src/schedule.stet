@@ -255,13 +255,19 @@ fn send_earliest_first(
 
   var deliveries = lanes.map(lane => Delivery { subscriber: lane.subscriber })
   var room: Size = capacity
-  while room > 0 and find_earliest(lanes) is some(at) {
+  var earliest = find_earliest(lanes)
+  while room > 0 and earliest is some(at) {
     invariant total_size(deliveries) + room == capacity
+    invariant match earliest {
+      some(best) => is_earliest(lanes, best)
+      none => every lane in lanes { lane.queue.size == 0 }
+    }
 
     // This is the heart of the proof that no message is late.
     invariant every horizon: Horizon { is_keeping_up(lanes, capacity, now, room, horizon.ticks) }
 
     spec before = lanes
+    due = lanes[at].next_due()
     size = lanes[at].send(room, edit deliveries[at].bytes)
     prove every horizon: Horizon {
       is_keeping_up(lanes, capacity, now, room - size, horizon.ticks)
@@ -270,6 +276,9 @@ fn send_earliest_first(
     }
 
     room -= size
+
+    // A burst can be thousands of messages with one deadline, which is too many to search for.
+    if lanes[at].next_due() != due { earliest = find_earliest(lanes) }
   }
 
   deliveries

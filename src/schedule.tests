@@ -1,3 +1,4 @@
+import runtime
 import ./terms { header_size }
 
 fn Schedule.try_lane(edit self, id: Int, frame_size: Int, interval: Span, deadline: Span) -> Bool {
@@ -74,4 +75,40 @@ test "a burst that's queued behind a leaver still needs its room" {
   }
 
   expect schedule.tightest_deadline(newcomer) == 2
+}
+
+test "bursts leave by deadline, and the older subscription's goes first in a tie" {
+  var schedule = Schedule.new(100)
+  shock = Declaration { largest: 18, interval: 1000, slack: 5000 }
+  for id in 1..=2 {
+    expect schedule.admit(SubscriberId(id), "topic-{id}", shock, 10)
+  }
+
+  for id in [2, 2, 2, 1, 1, 1] { schedule.publish(id, 30) }
+  expect schedule.tick_sizes() == [90, 10]
+  for id in [2, 1, 1] { schedule.publish(id, 30) }
+  expect schedule.tick_sizes() == [20, 80]
+  expect schedule.tick_sizes() == [40, 30]
+}
+
+fn steps_so_far() -> Int {
+  runtime.read(:test_steps) else panic("a test counts its steps")
+}
+
+fn steps_to_send_a_burst(lanes: Int) -> Int {
+  var schedule = Schedule.new(terms.max_capacity)
+  pings = Declaration { largest: 0, interval: 100, slack: 1_000_000 }
+  for id in 0..lanes {
+    expect schedule.admit(SubscriberId(id), "topic-{id}", pings, 1000)
+  }
+
+  for _ in 0..5000 { schedule.publish(0, header_size) }
+
+  start = steps_so_far()
+  expect schedule.tick_sizes()[0] == 5000 * header_size
+  steps_so_far() - start
+}
+
+test "a long burst takes a tick no more work on a crowded link" {
+  expect steps_to_send_a_burst(lanes: 100) < 2 * steps_to_send_a_burst(lanes: 1)
 }

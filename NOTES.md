@@ -57,6 +57,8 @@ None.
   every queued reserved message, could take the broker past 70% of its memory limit. That uses up none
   of its publisher's allowance. Once the broker is past 70%, even a message with no reserved
   subscriber is refused.
+- On a link where some reservation has slack, a subscriber's queued messages count double for that once
+  there's more than one, and each counts 24 bytes more, since its buffers may have to double.
 - Unreserved subscribers' part of the memory goes to whichever message comes first. So backlogs on a
   narrow link, or subscribers that have stopped reading, can make a prompt unreserved subscriber on
   another link miss messages.

@@ -4,7 +4,7 @@ part broker_tick, lemmas/broker
 
 import tasks
 import ./demand
-import ./lane { Lane }
+import ./lane { Lane, queue_entry_size }
 import ./link { Link, LinkSetting, subscribers_differ }
 import ./protocol
 import ./terms {
@@ -252,13 +252,38 @@ pub fn Broker.memory_to_publish(self, topic: Str, size: PayloadSize) -> Int {
     }
 
     for lane in link.reserved.lanes { add(edit total, lane.unsent_size) }
+    add(edit total, @memory_for_bursts(link.reserved.lanes, topic, frame_size))
+  }
+
+  total
+}
+
+// What a link's lanes need besides their copies, if any has slack. Its bursts pile up in its own
+// queue, and hold up the others. Each pile may end up in an output that has room for twice as much,
+// and a queue may double to take one more message, which costs far more than a small frame does.
+fn Broker.memory_for_bursts(self, lanes: [Lane], topic: Str, frame_size: Int) -> Int {
+  claim if every lane in lanes { lane.declaration.slack == 0 } { result == 0 }
+
+  if lanes.all(lane => lane.declaration.slack == 0) { return 0 }
+
+  var total = 0
+  for lane in lanes {
+    if lane.queue.is_empty() { continue }
+    if lane.topic == topic {
+      add(edit total, lane.unsent_size)
+      add(edit total, frame_size + lane.queue.size * queue_entry_size)
+    } else {
+      if lane.queue.size > 1 { add(edit total, lane.unsent_size) }
+      holder = @subscriptions.get(lane.subscriber) else panic("a lane has a subscription")
+      add(edit total, holder.output.bytes.size)
+    }
   }
 
   total
 }
 
 // At least as much for any message, with no search. This covers each subscriber's fullest backlog
-// and output, and the output before, which it may still be writing.
+// or burst, its fullest output, and the output before, which it may still be writing.
 pub fn Broker.memory_to_publish_anything(self) -> Int { @subscriptions.size * (3 << 20) }
 
 fn count_unreserved(links: Map<Text, Link>, subscriptions: Subscriptions) -> Int {

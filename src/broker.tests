@@ -287,6 +287,34 @@ test "a message needs memory for each reserved copy, and for those outputs to do
   expect broker.memory_to_publish_anything() >= 2 * (262_144 + 2 * (262_144 + 1_000_000))
 }
 
+test "messages that pile up beside slack need memory for their queues and outputs to double" {
+  var broker = Broker.new([LinkSetting { name: "radio", capacity: 130 }])
+  _ = broker.declare("shock", Declaration { largest: 88, interval: 10, slack: 30 })
+  _ = broker.subscribe("shock", "radio", 4)
+
+  // One message by itself needs no more than it would with no slack.
+  expect broker.memory_to_publish("shock", 88) == 100
+  expect broker.publish("shock", List.filled(88, u8(0)), ample) is :accepted(_)
+  expect broker.memory_to_publish("strain", 88) == 100
+  expect broker.memory_to_publish("shock", 88) == 2 * (100 + 100) + 24
+
+  // The output now holds 130 bytes, and there are 170 more in two queued messages.
+  expect broker.publish("shock", List.filled(88, u8(0)), ample) is :accepted(_)
+  broker.publish_and_tick("shock", 100)
+  expect broker.memory_to_publish("shock", 88) == 130 + 2 * (170 + 100) + 2 * 24
+  expect broker.memory_to_publish("strain", 88) == 130 + 2 * 170
+}
+
+test "the quick estimate covers the longest burst, behind the fullest output" {
+  var broker = Broker.new([LinkSetting { name: "cable", capacity: 1_000_000 }])
+  _ = broker.declare("ping", Declaration { largest: 0, interval: 1, slack: 21_844 })
+  _ = broker.subscribe("ping", "cable", 1)
+  for _ in 0..21_845 { expect broker.publish("ping", [], ample) is :accepted(_) }
+
+  expect broker.memory_to_publish_anything()
+    >= broker.memory_to_publish("ping", 0) + (262_144 + 1_000_000)
+}
+
 test "unreserved subscribers make no difference to the memory that a message needs" (seed: u64) {
   var rng = random.new(seed)
   var quiet = Broker.new(link_names.map(name => LinkSetting { name, capacity: 200 }))

@@ -10,6 +10,12 @@ pub data Message {
   slack_left: Slack,  // how much of its publisher's slack it didn't use
 }
 
+// The bytes that a message takes in a queue, apart from its frame, which the lanes share.
+pub const queue_entry_size = 24
+
+// A queue that comes down to this many messages gives back the space that it grew to.
+const short_queue = 16
+
 // When it would have been due, had it used all of the slack.
 spec fn Message.soonest_due(self) -> Int { @due - @slack_left }
 
@@ -170,6 +176,7 @@ pub fn Lane.send(edit self, room: Size, edit output: List<u8>) -> Size {
   if @sent == frame.size {
     @queue.pop_front()
     @sent = 0
+    if @queue.size == short_queue { @queue.shrink_to_fit() }
   }
 
   size

@@ -248,6 +248,68 @@ fn check_one_topic_with_both_kinds(port: net.Port) {
   for archive in archives { check_some_frames(read_arrived(archive), accepted_at, wave) }
 }
 
+// Sends `count` messages without waiting, and returns the tick of each one that there was memory
+// for.
+fn publish_burst(connection: net.Conn, count: Size, payload: [u8]) -> List<Int> {
+  message = concat(["publish {payload.size}\n", payload, "\n"])
+  connection.add(List.filled(count, message).join([]))
+
+  var replies = List<u8>()
+  while replies.count(byte => byte == '\n') < count { replies.extend(read_bytes(connection, 1)) }
+  replies.utf8_lossy().lines().filter(reply => reply != "refused full").map(reply => tick_of(reply))
+}
+
+// The longest burst is 21,845 empty messages, and each takes more memory in a queue than its frame.
+fn check_longest_burst(port: net.Port, desk_count: Size, fits: Bool) {
+  rig = open(port, "declare ping 0 45 {21_845 * 45 - 1}")
+  var desks = List<net.Conn>()
+  for _ in 0..desk_count { desks.push(open(port, "subscribe ping cable 1000000")) }
+
+  var accepted_at = List<Int>()
+  for _ in 0..5 { accepted_at.append(publish_burst(rig, 21_845 / 5, [])) }
+  if accepted_at.size < 500 or (accepted_at.size == 21_845) != fits {
+    panic("{accepted_at.size} messages were accepted")
+  }
+
+  for desk in desks { check_frames(desk, accepted_at, []) }
+
+  // The queues have given their memory back, so there's room for these copies.
+  camera = open(port, "declare video {largest} 1000")
+  var screens = List<net.Conn>()
+  for _ in 0..400 { screens.push(open(port, "subscribe video cable 1000000")) }
+
+  wait_for_next_tick(camera)
+  picture = List.filled(largest, u8('x'))
+  tick = publish(camera, picture)
+  for screen in screens { check_first_frame(screen, tick, picture) }
+}
+
+// Nobody reads until the end, nor falls far enough behind to be cut off.
+fn check_large_bursts_fit_in_memory(port: net.Port) {
+  var cameras = List<Camera>()
+  for number in 0..4 {
+    connection = open(port, "declare video-{number} 50000 25 124")
+    var screens = List<net.Conn>()
+    for _ in 0..100 {
+      screens.push(open(port, "subscribe video-{number} cable 1000"))
+    }
+
+    cameras.push(Camera { connection, screens })
+  }
+
+  picture = List.filled(50_000, u8('x'))
+  for edit camera in cameras {
+    camera.accepted_at = publish_burst(camera.connection, 5, picture)
+  }
+
+  if cameras[0].accepted_at.size < 3 { panic("a message that fitted was refused") }
+
+  for _ in 0..100 { wait_for_next_tick(cameras[0].connection) }
+  for camera in cameras {
+    for screen in camera.screens { check_frames(screen, camera.accepted_at, picture) }
+  }
+}
+
 // Only a real socket can tell a clean end from a reset.
 fn check_shutdown_sends_everything(port: net.Port) {
   server = start_broker(port, memory: "1G", links: "--link radio=20")
@@ -324,6 +386,13 @@ fn main() {
   with_broker(port, memory: "64M", links: "--link radio=100 --link cable=5000", () => {
     check_one_topic_with_both_kinds(port)
   })
+
+  with_broker(port, memory: "1G", () => check_longest_burst(port, desk_count: 100, fits: true))
+  with_broker(port, memory: "64M", links: "--link cable=200000", () => {
+    check_longest_burst(port, desk_count: 400, fits: false)
+  })
+
+  with_broker(port, memory: "64M", () => check_large_bursts_fit_in_memory(port))
 
   check_shutdown_sends_everything(port)
   check_unread_bytes_dont_hold_up_a_shutdown(port)

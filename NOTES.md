@@ -57,6 +57,8 @@ None.
   every queued reserved message, could take the broker past 70% of its memory limit. That uses up none
   of its publisher's allowance. Once the broker is past 70%, even a message with no reserved
   subscriber is refused.
+- While any topic has slack, a message is also refused if there was no memory for it when it began to
+  arrive. Its payload is read and thrown away, and then its publisher gets `refused full`.
 - On a link where some reservation has slack, a subscriber's queued messages count double for that once
   there's more than one, and each counts 24 bytes more, since its buffers may have to double.
 - Unreserved subscribers' part of the memory goes to whichever message comes first. So backlogs on a

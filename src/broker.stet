@@ -26,6 +26,7 @@ const output_added = tasks.Notify.new()
 
 pub shared port Hub = Broker {
   current_tick,
+  has_slack,
   tick,
   declare,
   memory_to_publish,
@@ -198,6 +199,8 @@ pub fn Broker.new(settings: [LinkSetting]) -> Broker {
 }
 
 pub fn Broker.current_tick(self) -> Tick { @now }
+
+pub fn Broker.has_slack(self) -> Bool { @topics.any((_, topic) => topic.declaration.slack > 0) }
 
 pub type DeclareReply = declared | too_bursty(most_slack: Int) | taken | mismatch(Declaration)
 

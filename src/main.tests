@@ -726,3 +726,34 @@ test "publishers that use all their slack at once each have their burst leave in
     }
   })
 }
+
+test "if any topic has slack, a message that begins while memory is short is skipped" {
+  with_server(() => {
+    expect send("other", "declare shock 8 10 1\n") == "ok\n"
+    expect send("rig", "declare video 60000 1\n") == "ok\n"
+    expect send("desk", "subscribe video cable 1\n") == "ok\n"
+
+    runtime.simulate_memory_shortage(true)
+    expect send("rig", "publish 60000\nclock\n") == ""
+    runtime.simulate_memory_shortage(false)
+
+    rest = "\n".repeat(60_000 - 6)
+    if each(true, false) {
+      expect send("rig", "{rest}\npublish 4\nnext\n") == "refused full\nok 0\n"
+      next_tick()
+      expect receive("desk") == frame(sequence: 0, tick: 0, "next")
+    } else {
+      expect send("rig", "{rest}too long\n") == "bad\n"
+    }
+  })
+}
+
+test "if no topic has slack, a message only needs memory once it has all arrived" {
+  with_server(() => {
+    expect send("rig", "declare strain 8 1\n") == "ok\n"
+    runtime.simulate_memory_shortage(true)
+    expect send("rig", "publish 5\n17") == ""
+    runtime.simulate_memory_shortage(false)
+    expect send("rig", ".25\n") == "ok 0\n"
+  })
+}

@@ -22,6 +22,12 @@ pub fn unreserved_allowance(topic: Str, size: PayloadSize) -> Size? {
   divide(limit, used, needed)
 }
 
+// Whether to refuse a message before its payload has arrived. Bursts can fill the memory so far
+// that the runtime would kill a connection for collecting one.
+pub fn is_short_amid_bursts(topic: Str, size: PayloadSize) -> Bool {
+  unreserved_allowance(topic, size) is none and Hub.has_slack()
+}
+
 // This is none where the runtime has no such number, as in a simulation.
 fn read_size(metric: net.Metric) -> Size? { Size.of(try runtime.read(metric)) }
 

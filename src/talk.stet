@@ -35,8 +35,13 @@ pub fn handle_connection(edit connection: Connection, tick_length: Duration) {
       }
       :publish(size) => {
         topic = publisher?.topic else return connection.send("bad\n")
-        payload = read_payload(edit connection, size)
-        connection.send(publish(topic, payload))
+        if connection.buffered_size() < size and memory.is_short_amid_bursts(topic, size) {
+          skip_payload(edit connection, size)
+          connection.send("refused full\n")
+        } else {
+          payload = read_payload(edit connection, size)
+          connection.send(publish(topic, payload))
+        }
       }
       :subscribe(topic, link, deadline) => {
         if publisher is not none { return connection.send("bad\n") }
@@ -80,6 +85,13 @@ fn read_payload(edit connection: Connection, size: PayloadSize) -> Payload {
   payload = connection.read_exact(size)
   _ = connection.read_line(0)
   payload
+}
+
+// This holds next to nothing, however slowly the payload arrives.
+fn skip_payload(edit connection: Connection, size: PayloadSize) {
+  var left: Int = size
+  while left > 0 { left -= connection.read_some(min(left, 4096)).size }
+  _ = connection.read_line(0)
 }
 
 fn publish(topic: Str, payload: Payload) -> Text {

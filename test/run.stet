@@ -310,6 +310,31 @@ fn check_large_bursts_fit_in_memory(port: net.Port) {
   }
 }
 
+// There's memory to read all of the cameras' messages at once, until bursts have taken it.
+fn check_bursts_cost_no_publisher_its_connection(port: net.Port) {
+  var cameras = List<net.Conn>()
+  for number in 0..400 {
+    cameras.push(open(port, "declare video-{number} {largest} 1"))
+  }
+
+  var rigs = List<net.Conn>(), desks = List<net.Conn>()
+  for number in 0..30 {
+    rigs.push(open(port, "declare ping-{number} 0 45 {21_845 * 45 - 1}"))
+    desks.push(open(port, "subscribe ping-{number} radio 1000000"))
+  }
+
+  accepted = rigs.map(rig => publish_burst(rig, 21_845, []).size)
+  if accepted.sum() == 30 * 21_845 { panic("the bursts didn't fill the memory") }
+
+  picture = List.filled(largest, u8('x'))
+  for camera in cameras { camera.add(concat(["publish {largest}\n", picture[1..]])) }
+  for camera in cameras {
+    reply = ask(camera, "x\n")
+    if reply != "refused full" { _ = tick_of(reply) }
+    _ = ask(camera, "clock\n")
+  }
+}
+
 // Only a real socket can tell a clean end from a reset.
 fn check_shutdown_sends_everything(port: net.Port) {
   server = start_broker(port, memory: "1G", links: "--link radio=20")
@@ -393,6 +418,7 @@ fn main() {
   })
 
   with_broker(port, memory: "64M", () => check_large_bursts_fit_in_memory(port))
+  with_broker(port, memory: "64M", () => check_bursts_cost_no_publisher_its_connection(port))
 
   check_shutdown_sends_everything(port)
   check_unread_bytes_dont_hold_up_a_shutdown(port)

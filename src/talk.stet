@@ -14,6 +14,10 @@ pub const options: listener.Options = listener.Options {
   limits: tasks.Limits { cpu: :per_slice(10s) },
 }
 
+// While memory is short, the listener drops a subscriber that pauses for two seconds in a larger
+// write, such as a whole burst.
+const max_piece_size = 64 << 10
+
 // However its connection ends, a publisher gives up its topic.
 unique type Publisher { topic: Name } cleanup Hub.remove_publisher(topic)
 
@@ -121,30 +125,32 @@ fn describe(refusal: Refusal) -> Text {
 // After the `ok`, nothing is written but what the ticks send. A subscriber leaves by closing its
 // connection, or by sending anything at all.
 fn stream(edit connection: Connection, take subscriber: Subscriber) {
-  // It takes only its own output, and writes each piece once before it takes the next.
+  // It takes only its own output, and writes what it took once before it takes more.
   claim before Hub.take_output(id) {
-    id == subscriber.id and Connection.send.calls.size == Hub.take_output.calls.size + 1
+    id == subscriber.id and write.calls.size == Hub.take_output.calls.size + 1
   }
 
-  claim before Connection.send(_, _) { Connection.send.calls.size == Hub.take_output.calls.size }
-  claim before Connection.send(_, bytes) {
-    if Connection.send called {
+  claim before write(_, _) { write.calls.size == Hub.take_output.calls.size }
+  claim before write(_, bytes) {
+    if write called {
       last Hub.take_output returned taken and bytes == taken.bytes
     } else {
       bytes == "ok\n"
     }
   }
 
+  claim never uses Connection.send except [write]
+
   // A write counts against memory for as long as it's blocked.
   claim before Hub.finish_write(id) {
-    id == subscriber.id and Connection.send.calls.size == Hub.take_output.calls.size + 1
+    id == subscriber.id and write.calls.size == Hub.take_output.calls.size + 1
   }
 
   // A latecomer is owed nothing, and mustn't hold up a shutdown until the next tick.
   if listener.is_draining() { Hub.finish_idle_streams() }
 
   id = subscriber.id
-  connection.send("ok\n")
+  write(edit connection, "ok\n")
 
   // The connection is never marked idle, so that a shutdown waits for the messages already
   // accepted.
@@ -160,12 +166,29 @@ fn stream(edit connection: Connection, take subscriber: Subscriber) {
     if event is :input { return }
     output = Hub.take_output(subscriber.id)
     match output.state {
-      :open => connection.send(output.bytes)
-      :finished => return connection.send(output.bytes)
+      :open => write(edit connection, output.bytes)
+      :finished => return write(edit connection, output.bytes)
       :cut_off => fail listener.EndReason.aborted
     }
 
     Hub.finish_write(id)
+  }
+}
+
+fn write(edit connection: Connection, bytes: [u8]) {
+  // The pieces are all of the bytes, in order.
+  claim if succeeds {
+    Connection.send.calls.size == bytes.size.ceil_div(max_piece_size)
+  }
+
+  claim before Connection.send(_, piece) {
+    spec start = Connection.send.calls.size * max_piece_size
+    start < bytes.size and piece == bytes[start..min(start + max_piece_size, bytes.size)]
+  }
+
+  for at in 0..bytes.size.ceil_div(max_piece_size) {
+    start = at * max_piece_size
+    connection.send(bytes[start..min(start + max_piece_size, bytes.size)])
   }
 }
 

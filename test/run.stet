@@ -335,6 +335,28 @@ fn check_bursts_cost_no_publisher_its_connection(port: net.Port) {
   }
 }
 
+// The links are wide, so whole bursts are written at once, to screens that soon stop taking them.
+fn check_bursts_cost_no_paused_subscriber_its_connection(port: net.Port) {
+  var cameras = List<Camera>()
+  for number in 0..400 {
+    connection = open(port, "declare video-{number} 65524 1 3")
+    screen = open(port, "subscribe video-{number} cable-{number % 40} 1000")
+    cameras.push(Camera { connection, screens: [screen] })
+  }
+
+  picture = List.filled(65_524, u8('x'))
+  for _ in 0..2 {  // TCP holds about the first six.
+    for edit camera in cameras {
+      camera.accepted_at.append(publish_burst(camera.connection, 4, picture))
+    }
+
+    for _ in 0..4 { wait_for_next_tick(cameras[0].connection) }
+  }
+
+  _ = tasks.sleep(3s)
+  for camera in cameras { check_frames(camera.screens[0], camera.accepted_at, picture) }
+}
+
 // Only a real socket can tell a clean end from a reset.
 fn check_shutdown_sends_everything(port: net.Port) {
   server = start_broker(port, memory: "1G", links: "--link radio=20")
@@ -419,6 +441,10 @@ fn main() {
 
   with_broker(port, memory: "64M", () => check_large_bursts_fit_in_memory(port))
   with_broker(port, memory: "64M", () => check_bursts_cost_no_publisher_its_connection(port))
+  cables = List.filled_by(40, number => "--link cable-{number}=1000000").join(" ")
+  with_broker(port, memory: "64M", links: cables, () => {
+    check_bursts_cost_no_paused_subscriber_its_connection(port)
+  })
 
   check_shutdown_sends_everything(port)
   check_unread_bytes_dont_hold_up_a_shutdown(port)

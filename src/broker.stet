@@ -7,6 +7,7 @@ import ./demand
 import ./lane { Lane, queue_entry_size }
 import ./link { Link, LinkSetting, subscribers_differ }
 import ./protocol
+import ./schedule { Schedule }
 import ./terms {
   Declaration, Delivery, Frame, Name, Payload, PayloadSize, Span, SubscriberId, Tick, bytes_for,
   header_size, is_one_each, total_size,
@@ -70,7 +71,9 @@ pub type Broker {
   allowance_used: Size = 0,
 }
   claim @unreserved_size() <= @allowance_used
-  claim every _, link in @links { link.reserved.now == @now and is_policed(link, @topics) }
+  claim every _, link in @links {
+    link.reserved.now == @now and is_policed(link.reserved, @topics)
+  }
   claim every name, link in @links { serves_its_subscribers(link, name, @subscriptions) }
 
   // No id is given out twice, and a topic lasts for as long as anyone is sent it.
@@ -179,8 +182,8 @@ spec fn serves_its_subscribers(link: Link, name: Str, subscriptions: Subscriptio
 }
 
 // Whatever a topic accepts also obeys the terms on which its lanes were admitted.
-spec fn is_policed(link: Link, topics: Map<Text, Topic>) -> Bool {
-  every lane in link.reserved.lanes {
+spec fn is_policed(schedule: Schedule, topics: Map<Text, Topic>) -> Bool {
+  every lane in schedule.lanes {
     topics.get(lane.topic) is some(topic)
       and topic.declaration == lane.declaration
       and lane.mark <= topic.mark
@@ -264,7 +267,7 @@ pub fn Broker.memory_to_publish(self, topic: Str, size: PayloadSize) -> Int {
 // What a link's lanes need besides their copies, if any has slack. Its bursts pile up in its own
 // queue, and hold up the others. Each pile may end up in an output that has room for twice as much,
 // and a queue may double to take one more message, which costs far more than a small frame does.
-fn Broker.memory_for_bursts(self, lanes: [Lane], topic: Str, frame_size: Int) -> Int {
+fn Broker.memory_for_bursts(self, lanes: [Lane], topic: Str, frame_size: Size) -> Int {
   claim if every lane in lanes { lane.declaration.slack == 0 } { result == 0 }
 
   if lanes.all(lane => lane.declaration.slack == 0) { return 0 }
@@ -353,6 +356,10 @@ pub fn Broker.publish(edit self, name: Str, payload: Payload, allowance: Size) -
   frame = Frozen.of(protocol.encode_frame(topic.next_sequence, @now, payload))
   topic.record_message(@now)
   @allowance_used += enqueue(edit @links, name, frame, spare: max(allowance - @allowance_used, 0))
+  prove every key, link in @links { is_policed(link.reserved, @topics) } by {
+    stays_policed((old @links)[key].reserved, link.reserved, name, frame, old @topics, @topics)
+  }
+
   :accepted(@now)
 }
 

@@ -31,6 +31,11 @@ pub fn worst_case(declaration: Declaration, deadline: Span) -> Demand {
 // How much more a publisher can send by running `slack` ticks ahead. It isn't the rate times the
 // slack, which would multiply the rate's rounding.
 pub fn head_start(declaration: Declaration, slack: Slack) -> Int {
+  claim 0 <= result <= max_span * max_frame_size * parts_per_byte
+  claim (result - 1) * declaration.interval
+    < declaration.largest_frame() * parts_per_byte * slack
+    <= result * declaration.interval
+
   (declaration.largest_frame() * parts_per_byte * slack).ceil_div(declaration.interval)
 }
 
@@ -38,6 +43,29 @@ pub fn rate_of(declaration: Declaration) -> Rate {
   claim result * declaration.interval >= declaration.largest_frame() * parts_per_byte
 
   (declaration.largest_frame() * parts_per_byte).ceil_div(declaration.interval)
+}
+
+// Each tick earns a tick of slack, and each frame spends an interval of it. The rate covers that.
+pub proof fn rate_covers_slack(
+  declaration: Declaration,
+  before: Slack,
+  after: Slack,
+  ticks: Int,
+  frames: Int,
+) {
+  require ticks >= 0, after + frames * declaration.interval <= before + ticks
+  claim head_start(declaration, after) + frames * declaration.largest_frame() * parts_per_byte
+    <= head_start(declaration, before) + rate_of(declaration) * ticks
+
+  spec frame = declaration.largest_frame() * parts_per_byte
+  spec interval = declaration.interval
+  spec left = head_start(declaration, after) + frames * frame
+  spec right = head_start(declaration, before) + rate_of(declaration) * ticks
+  prove frame * (after + frames * interval) <= frame * (before + ticks)
+  prove frame * ticks <= rate_of(declaration) * interval * ticks
+  prove (left - 1) * interval < frame * (after + frames * interval)
+  prove frame * (before + ticks) <= right * interval
+  prove (left - 1) * interval < right * interval
 }
 
 // A number of ticks from now, which has no upper limit.

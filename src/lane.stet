@@ -1,7 +1,7 @@
 // One reserved subscription, and the messages that it has yet to be sent. Each subscriber has a
 // connection of its own, so a frame can be cut at any byte and resumed in a later tick at no cost.
 
-import ./demand { Demand, Horizon, head_start, parts_per_byte }
+import ./demand { Demand, Horizon, head_start, parts_per_byte, rate_covers_slack }
 import ./terms { Declaration, Frame, Name, Slack, Span, SubscriberId, Tick }
 
 pub data Message {
@@ -67,7 +67,13 @@ pub fn Lane.next_due(self) -> Int? { @queue.first()?.due }
 pub spec fn Lane.next_allowed(self) -> Int { @mark - @declaration.slack }
 
 // How much of the slack the next message leaves unused, if it comes as soon as it may.
+spec fn Lane.unused_slack(self, now: Int) -> Slack {
+  max(@declaration.slack - max(@mark - now, 0), 0)
+}
+
 fn Lane.slack_left(self, now: Tick) -> Slack {
+  claim result == @unused_slack(now)
+
   max(@declaration.slack - (max(@mark, now) - now), 0)
 }
 
@@ -81,17 +87,21 @@ pub spec fn Lane.has_message_due_by(self, tick: Int) -> Bool {
   @queue.size > 0 and @queue[0].due <= tick
 }
 
+// The first message that can fall due, whether it's queued or yet to come: its unsent size, the
+// ticks until it's due, and the slack that it leaves.
+spec fn Lane.first_owed(self, now: Int) -> (Int, Int, Slack) {
+  if @queue.size > 0 {
+    (@queue[0].frame.size - @sent, @queue[0].due - now, @queue[0].slack_left)
+  } else {
+    (@declaration.largest_frame(), max(@next_allowed() - now, 0) + @deadline, @unused_slack(now))
+  }
+}
+
 // The most that can fall due in the next `ticks`, counting what's queued and what may yet arrive.
 pub spec fn Lane.owed(self, now: Int, ticks: Int) -> Int {
   claim result >= 0
 
-  (size, delay, slack) = if @queue.size > 0 {
-    (@queue[0].frame.size - @sent, @queue[0].due - now, Int(@queue[0].slack_left))
-  } else {
-    unused = max(@declaration.slack - max(@mark - now, 0), 0)
-    (@declaration.largest_frame(), max(@next_allowed() - now, 0) + @deadline, unused)
-  }
-
+  (size, delay, slack) = @first_owed(now)
   if ticks < delay {
     0
   } else {
@@ -155,8 +165,9 @@ pub fn Lane.enqueue(edit self, frame: Frozen<Frame>, now: Tick) {
     @owed(now, horizon.ticks) <= (old self).owed(now, horizon.ticks)
   }
 
+  message = Message { frame, due: now + @deadline, slack_left: @slack_left(now) }
   @unsent_size = @unsent_size.checked_add(frame.size) else panic("the queue is all in memory")
-  @queue.push_back(Message { frame, due: now + @deadline, slack_left: @slack_left(now) })
+  @queue.push_back(message)
   @mark = max(@mark, now) + @declaration.interval
 }
 
@@ -212,14 +223,32 @@ pub proof fn sending_pays(before: Lane, after: Lane, size: Int, now: Int, ticks:
   }
 
   if after.queue.size < before.queue.size {
-    spec delay = before.queue[0].due - now
-    spec next_delay = if after.queue.size > 0 {
-      after.queue[0].due - now
-    } else {
-      max(after.next_allowed() - now, 0) + after.deadline
-    }
+    spec (_, delay, slack) = before.first_owed(now)
+    spec (next_size, next_delay, next_slack) = after.first_owed(now)
+    spec declaration = before.declaration
+    spec rate = before.worst_case().rate
 
-    // The next message is due at least an interval later, and an interval's rate covers a frame.
-    prove next_delay >= delay + before.declaration.interval
+    // The next message is due an interval later, or else it has used slack to make up for that.
+    prove delay <= next_delay and next_slack + declaration.interval <= slack + (next_delay - delay)
+    rate_covers_slack(declaration, slack, next_slack, next_delay - delay, frames: 1)
+
+    prove next_size * parts_per_byte + head_start(declaration, next_slack)
+      <= head_start(declaration, slack) + rate * (next_delay - delay)
+    prove rate * (ticks - delay) == rate * (next_delay - delay) + rate * (ticks - next_delay)
+    if delay <= ticks {
+      prove after.owed(now, ticks) <= head_start(declaration, slack) + rate * (ticks - delay)
+    }
   }
+}
+
+// A publisher that waits earns slack, but never more than its worst case allows for.
+pub proof fn waiting_adds_nothing(lane: Lane, now: Int, ticks: Int) {
+  claim lane.owed(now + 1, ticks) <= lane.owed(now, ticks + 1)
+  claim if not lane.has_message_due_by(now + 1 + ticks) {
+    lane.owed(now + 1, ticks) <= lane.worst_case().parts_due(ticks)
+  }
+
+  spec slack = lane.unused_slack(now + 1)
+  rate_covers_slack(lane.declaration, lane.unused_slack(now), slack, ticks: 1, frames: 0)
+  rate_covers_slack(lane.declaration, lane.declaration.slack, slack, ticks: 0, frames: 0)
 }

@@ -3,7 +3,7 @@
 part lemmas/schedule
 
 import ./demand { Demand, Horizon, is_feasible, parts_per_byte }
-import ./lane { Lane, sending_pays }
+import ./lane { Lane, sending_pays, waiting_adds_nothing }
 import ./terms {
   Capacity, Declaration, Delivery, Frame, Name, Span, SubscriberId, Tick, max_span, total_size,
 }
@@ -69,14 +69,16 @@ pub proof fn empty_link_refuses_only_the_impossible(
 
   require schedule.lanes.size == 0
 
+  // The burst is 1 + SLACK ÷ INTERVAL frames, so both sides are multiplied by the interval.
+  spec fits_deadline = frame_size * (declaration.interval + declaration.slack)
+    <= schedule.capacity * deadline * declaration.interval
   claim schedule.has_room_for(wanted)
-    == (frame_size <= schedule.capacity * deadline
-      and frame_size <= schedule.capacity * declaration.interval)
+    == (fits_deadline and frame_size <= schedule.capacity * declaration.interval)
 
   prove (wanted.rate <= schedule.capacity * parts_per_byte)
     == (frame_size <= schedule.capacity * declaration.interval)
   prove demand.fits_within([wanted], schedule.capacity, Horizon { ticks: deadline }.ticks)
-    == (frame_size <= schedule.capacity * deadline)
+    == fits_deadline
 }
 
 // The worst cases alone aren't enough. A subscriber that has just left may have been sent its bytes

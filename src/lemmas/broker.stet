@@ -96,3 +96,22 @@ proof fn lanes_are_reserved(
 
   prove unreserved_part(deliveries[..lanes.size], subscriptions) == 0
 }
+
+// A message moves its topic's mark at least as far as it moves any lane's.
+proof fn stays_policed(
+  before: Schedule,
+  after: Schedule,
+  name: Str,
+  frame: Frozen<Frame>,
+  topics_before: Map<Text, Topic>,
+  topics: Map<Text, Topic>,
+) {
+  require after.has_queued(name, frame, before), is_policed(before, topics_before)
+  require every other, was in topics_before { other == name or topics.get(other) == was }
+  require topics_before.get(name) is some(was)
+    and topics.get(name) is some(topic)
+    and topic.declaration == was.declaration
+    and topic.mark == max(was.mark, after.now) + was.declaration.interval
+
+  claim is_policed(after, topics)
+}

@@ -50,6 +50,14 @@ proof fn time_passes(lanes: [Lane], now: Int, ticks: Int) {
   claim if every lane in lanes { not lane.has_message_due_by(now + 1 + ticks) } {
     total_owed(lanes, now + 1, ticks) <= demand.total_due(worst_cases(lanes), ticks)
   }
+
+  prove every lane in lanes {
+    lane.owed(now + 1, ticks) <= lane.owed(now, ticks + 1)
+      and (lane.has_message_due_by(now + 1 + ticks)
+        or lane.owed(now + 1, ticks) <= lane.worst_case().parts_due(ticks))
+  } by {
+    waiting_adds_nothing(lane, now, ticks)
+  }
 }
 
 proof fn fewer_lanes_fit(lanes: [Lane], gone: SubscriberId, capacity: Int, now: Int) {

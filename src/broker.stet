@@ -129,6 +129,7 @@ spec fn Broker.keeps_topics_as_they_are(self, before: Broker) -> Bool {
     if @topics.get(name) is some(kept) {
       kept.declaration == was.declaration
         and kept.mark == was.mark
+        and kept.accepted_at == was.accepted_at
         and kept.next_sequence == was.next_sequence
     }
   }
@@ -331,6 +332,11 @@ pub fn Broker.publish(edit self, name: Str, payload: Payload, allowance: Size) -
   claim if result is :accepted(tick) {
     spec was = (old @topics)[name]
     tick == @now and @topics[name].mark == max(tick, was.mark) + was.declaration.interval
+  }
+
+  // Every message that's accepted counts against its topic's pace.
+  claim if result is :accepted(tick) {
+    @topics[name].accepted_at == (old @topics)[name].accepted_at + [tick]
   }
 
   // It takes the next sequence number, and uses up nothing of another topic's.

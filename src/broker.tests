@@ -355,3 +355,15 @@ test "beyond the allowance, unreserved frames are missed until earlier ones are 
   expect received + broker.take_output(archive).bytes == frames[..2 * 12] + frames[4 * 12..]
   expect broker.take_output(desk).bytes == frames
 }
+
+test "messages that are each up to their slack late for a timetable are all accepted" (seed: u64) {
+  (interval, slack) = each((10, 3), (1, 2), (10, 31))
+  var rng = random.new(seed)
+  var broker = Broker.new([LinkSetting { name: "radio", capacity: 100 }])
+  _ = broker.declare("strain", Declaration { largest: 0, interval, slack })
+
+  for tick in List.filled_by(50, place => place * interval + rng.below(slack + 1)).sorted() {
+    while broker.current_tick() < tick { broker.tick() }
+    expect broker.publish("strain", [], ample) == :accepted(tick)
+  }
+}

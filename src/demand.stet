@@ -28,6 +28,19 @@ pub fn worst_case(declaration: Declaration, deadline: Span) -> Demand {
   }
 }
 
+// The burst is 1 + SLACK ÷ INTERVAL largest frames, to the next part of a byte, and slack adds
+// nothing to the rate.
+pub proof fn a_little_slack_costs_little(declaration: Declaration, deadline: Span) {
+  spec worst = worst_case(declaration, deadline)
+  spec frame = (12 + declaration.largest) * parts_per_byte
+  spec interval = declaration.interval
+
+  claim worst.delay == deadline and worst.rate == frame.ceil_div(interval)
+  claim (worst.burst - 1) * interval
+    < frame * (interval + declaration.slack)
+    <= worst.burst * interval
+}
+
 // How much more a publisher can send by running `slack` ticks ahead. It isn't the rate times the
 // slack, which would multiply the rate's rounding.
 pub fn head_start(declaration: Declaration, slack: Slack) -> Int {

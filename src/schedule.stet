@@ -81,6 +81,20 @@ pub proof fn empty_link_refuses_only_the_impossible(
     == fits_deadline
 }
 
+// While nothing is queued, each subscription counts as its worst case and no more.
+pub proof fn idle_link_counts_only_worst_cases(schedule: Schedule, wanted: Demand) {
+  require every lane in schedule.lanes { lane.queue.size == 0 }
+  claim schedule.has_room_for(wanted)
+    == is_feasible(worst_cases(schedule.lanes) + [wanted], schedule.capacity)
+
+  prove every horizon: Horizon {
+    total_owed(schedule.lanes, schedule.now, horizon.ticks)
+      <= demand.total_due(worst_cases(schedule.lanes), horizon.ticks)
+  } by {
+    time_passes(schedule.lanes, schedule.now - 1, horizon.ticks)
+  }
+}
+
 // The worst cases alone aren't enough. A subscriber that has just left may have been sent its bytes
 // ahead of the others, who then need the room that it seems to have freed.
 fn Schedule.admits(self, declaration: Declaration, deadline: Span) -> Bool {

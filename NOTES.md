@@ -1,7 +1,11 @@
 # Notes
 
 ## Open questions
-None.
+- **Should rule 11 cover publishers that stall partway through a message?** It doesn't. Once memory is
+  over half full, the listener drops stalled senders if their half-sent messages hold an eighth of it,
+  and bursts can be what took it past half. At 64M that takes over 100 publishers, all stalled in the
+  largest payload. The alternative is to refuse messages whenever that many are arriving at once, even
+  if there's memory for them.
 
 ## Rules that must always hold
 1. A message that the broker accepted leaves for each reserved subscriber by its deadline, counted
@@ -22,7 +26,7 @@ None.
 10. While my topic lasts, from any tick to N ticks later, it has no more than
     1 + (N + SLACK) ÷ INTERVAL messages accepted.
 11. Bursts, of however small or large messages, never cost anyone a connection or an accepted message
-    for want of memory.
+    for want of memory. The open question above is the one exception that's known.
 
 ## Other rules
 - The operator states a link's capacity, when the broker starts. A subscriber only names a link.

@@ -72,13 +72,8 @@ pub proof fn rate_covers_slack(
 
   spec frame = declaration.largest_frame() * parts_per_byte
   spec interval = declaration.interval
-  spec left = head_start(declaration, after) + frames * frame
-  spec right = head_start(declaration, before) + rate_of(declaration) * ticks
   prove frame * (after + frames * interval) <= frame * (before + ticks)
   prove frame * ticks <= rate_of(declaration) * interval * ticks
-  prove (left - 1) * interval < frame * (after + frames * interval)
-  prove frame * (before + ticks) <= right * interval
-  prove (left - 1) * interval < right * interval
 }
 
 // A number of ticks from now, which has no upper limit.

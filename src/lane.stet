@@ -224,20 +224,12 @@ pub proof fn sending_pays(before: Lane, after: Lane, size: Int, now: Int, ticks:
 
   if after.queue.size < before.queue.size {
     spec (_, delay, slack) = before.first_owed(now)
-    spec (next_size, next_delay, next_slack) = after.first_owed(now)
+    spec (_, next_delay, next_slack) = after.first_owed(now)
     spec declaration = before.declaration
-    spec rate = before.worst_case().rate
 
     // The next message is due an interval later, or else it has used slack to make up for that.
     prove delay <= next_delay and next_slack + declaration.interval <= slack + (next_delay - delay)
     rate_covers_slack(declaration, slack, next_slack, next_delay - delay, frames: 1)
-
-    prove next_size * parts_per_byte + head_start(declaration, next_slack)
-      <= head_start(declaration, slack) + rate * (next_delay - delay)
-    prove rate * (ticks - delay) == rate * (next_delay - delay) + rate * (ticks - next_delay)
-    if delay <= ticks {
-      prove after.owed(now, ticks) <= head_start(declaration, slack) + rate * (ticks - delay)
-    }
   }
 }
 

@@ -93,8 +93,6 @@ proof fn lanes_are_reserved(
   require every at, lane in lanes { deliveries[at].subscriber == lane.subscriber }
 
   claim unreserved_part(deliveries, subscriptions) <= total_size(deliveries[lanes.size..])
-
-  prove unreserved_part(deliveries[..lanes.size], subscriptions) == 0
 }
 
 // A message moves its topic's mark at least as far as it moves any lane's.

@@ -1,11 +1,7 @@
 # Notes
 
 ## Open questions
-- **Should rule 11 cover publishers that stall partway through a message?** It doesn't. Once memory is
-  over half full, the listener drops stalled senders if their half-sent messages hold an eighth of it,
-  and bursts can be what took it past half. At 64M that takes over 100 publishers, all stalled in the
-  largest payload. The alternative is to refuse messages whenever that many are arriving at once, even
-  if there's memory for them.
+None.
 
 ## Rules that must always hold
 1. A message that the broker accepted leaves for each reserved subscriber by its deadline, counted
@@ -26,7 +22,13 @@
 10. While my topic lasts, from any tick to N ticks later, it has no more than
     1 + (N + SLACK) ÷ INTERVAL messages accepted.
 11. Bursts, of however small or large messages, never cost anyone a connection or an accepted message
-    for want of memory. The open question above is the one exception that's known.
+    for want of memory. The limit of this rule is that publishers that stall partway through a message
+    may be dropped. That happens once memory is over half full, if their half-sent messages hold an
+    eighth of it. At 64M it takes over 100 publishers, all stalled in the largest payload.
+12. If I reserve with `latest` and a message is kept, my first frame is that message, unchanged, and my
+    next is the very next one that the topic accepts. If I'm accepted in tick S, the kept message has
+    left by S + DEADLINE. Once a shutdown has begun, `latest` makes no difference.
+13. If I don't ask for `latest`, I get nothing that was accepted before I subscribed.
 
 ## Other rules
 - The operator states a link's capacity, when the broker starts. A subscriber only names a link.
@@ -47,9 +49,12 @@
 - While nothing is queued on its link, a subscription counts as 1 + SLACK ÷ INTERVAL largest frames
   (not rounded down) due at its deadline, and then its usual rate. Slack never raises that rate.
 - A topic lasts while it has a publisher or a subscriber. Meanwhile it keeps its terms, slack
-  included, its sequence numbers and its mark, even if its publisher reconnects.
-- A subscriber gets only the messages that are accepted after it subscribes. Each subscriber's copy
-  counts against the link.
+  included, its sequence numbers, its mark and its kept message, even if its publisher reconnects.
+- Each subscriber's copy of a message counts against the link, and so does its copy of a kept one.
+- A request that would be sent a kept message counts as one more largest frame due at its deadline,
+  however small that message is and however long until the next may come. So its offer stays good
+  when the kept message is replaced. Once that message has left, it counts like any other subscription.
+- A reservation with `latest` is sent the kept message even while memory is short.
 - When a subscriber leaves, its queued messages are dropped and its room is free at once, apart from
   what the others still need for messages that had been waiting behind it.
 - Of two messages that are due in the same tick, the older subscription's goes first.

@@ -126,11 +126,12 @@ spec fn Broker.keeps_capacities(self, before: Broker) -> Bool {
 
 spec fn Broker.keeps_topics_as_they_are(self, before: Broker) -> Bool {
   every name, was in before.topics {
-    if @topics.get(name) is some(kept) {
-      kept.declaration == was.declaration
-        and kept.mark == was.mark
-        and kept.accepted_at == was.accepted_at
-        and kept.next_sequence == was.next_sequence
+    if @topics.get(name) is some(topic) {
+      topic.declaration == was.declaration
+        and topic.mark == was.mark
+        and topic.accepted_at == was.accepted_at
+        and topic.next_sequence == was.next_sequence
+        and topic.kept == was.kept
     }
   }
 }
@@ -223,6 +224,9 @@ pub fn Broker.declare(edit self, name: Name, declaration: Declaration) -> Declar
   claim if result is :declared {
     @topics[name].declaration == declaration and @topics[name].has_publisher
   }
+
+  // Nothing is left of an earlier topic with the same name.
+  claim if result is :declared { @topics[name].kept == (old @topics).get(name)?.kept }
 
   most_slack = declaration.most_slack()
   if declaration.slack > most_slack { return :too_bursty(most_slack) }
@@ -344,6 +348,12 @@ pub fn Broker.publish(edit self, name: Str, payload: Payload, allowance: Size) -
     @topics[name].next_sequence == (old @topics)[name].next_sequence +% 1
   }
 
+  // Unless its topic is a log, it's kept as the same frame that's sent.
+  claim if result is :accepted(_) and @topics[name].declaration.largest <= 1024 {
+    @topics[name].kept
+      == Frozen.of(protocol.encode_frame((old @topics)[name].next_sequence, @now, payload))
+  }
+
   claim @topics[name].declaration == (old @topics)[name].declaration
   claim every other, was in old @topics { other == name or @topics.get(other) == was }
 
@@ -360,7 +370,7 @@ pub fn Broker.publish(edit self, name: Str, payload: Payload, allowance: Size) -
   if @is_closing { return :closing }
 
   frame = Frozen.of(protocol.encode_frame(topic.next_sequence, @now, payload))
-  topic.record_message(@now)
+  topic.record_message(frame, @now)
   @allowance_used += enqueue(edit @links, name, frame, spare: max(allowance - @allowance_used, 0))
   prove every key, link in @links { is_policed(link.reserved, @topics) } by {
     stays_policed((old @links)[key].reserved, link.reserved, name, frame, old @topics, @topics)

@@ -367,3 +367,23 @@ test "messages that are each up to their slack late for a timetable are all acce
     expect broker.publish("strain", [], ample) == :accepted(tick)
   }
 }
+
+test "a topic keeps the last message that it accepted, unless it's a log" {
+  var broker = Broker.new([LinkSetting { name: "radio", capacity: 100 }])
+  largest: PayloadSize = each(2, 1024, 1025)
+  _ = broker.declare("valve", Declaration { largest, interval: 1 })
+  expect broker.topics["valve"].kept is none
+
+  expect broker.publish("valve", ['a'], ample) == :accepted(0)
+  broker.tick()
+  expect broker.publish("valve", ['b'], ample) == :accepted(1)
+  expect broker.publish("valve", ['c'], ample) == :refused(:too_soon(2))
+  broker.tick()
+  expect broker.publish("valve", List.filled(largest + 1, u8(0)), ample) == :refused(:too_large)
+
+  if largest == 1025 {
+    expect broker.topics["valve"].kept is none
+  } else {
+    expect broker.topics["valve"].kept == Frozen.of(protocol.encode_frame(1, 1, ['b']))
+  }
+}

@@ -1,14 +1,20 @@
-// Holds a publisher to its declaration.
-import ./terms { Declaration, Tick }
+// Holds a publisher to its declaration, and keeps its latest message.
+import ./terms { Declaration, Frame, Tick }
+
+// A topic whose payloads may be larger than this is a log, and keeps no message.
+pub const max_kept_size = 1024
 
 pub type Topic {
   pub readonly declaration: Declaration,
   pub readonly mark: Int = 0,  // the tick in which a steady pace would bring the next message
   pub readonly next_sequence: u32 = 0,
   pub readonly accepted_at: ProofOnly<List<Tick>> = proof_only([]),  // each message's tick
+  pub readonly kept: Frozen<Frame>? = none,  // the last message that was accepted
   pub has_publisher: Bool = true,
 }
   claim @mark >= 0
+  claim (@kept is not none) == (@declaration.largest <= 1024 and @accepted_at.size > 0)
+  claim if @kept is some(frame) { frame.size <= @declaration.largest_frame() }
 
   // From any tick to N ticks later, no more than 1 + (N + SLACK) ÷ INTERVAL messages are accepted.
   claim every last in 0..@accepted_at.size {
@@ -37,12 +43,13 @@ pub fn Topic.violation(self, payload_size: Size, now: Tick) -> Violation? {
   none
 }
 
-pub fn Topic.record_message(edit self, now: Tick) {
-  proved require now >= @mark - @declaration.slack
+pub fn Topic.record_message(edit self, frame: Frozen<Frame>, now: Tick) {
+  proved require now >= @mark - @declaration.slack, frame.size <= @declaration.largest_frame()
 
   @mark = max(@mark, now) + @declaration.interval
   @next_sequence = @next_sequence +% 1
   @accepted_at = proof_only(@accepted_at + [now])
+  if @declaration.largest <= max_kept_size { @kept = frame }
 }
 
 // If each message comes between 0 and SLACK ticks after its place on a timetable of one per

@@ -9,8 +9,8 @@ import ./link { Link, LinkSetting, subscribers_differ }
 import ./protocol
 import ./schedule { Schedule }
 import ./terms {
-  Declaration, Delivery, Frame, Name, Payload, PayloadSize, Span, SubscriberId, Tick, bytes_for,
-  header_size, is_one_each, total_size,
+  Declaration, Delivery, Frame, Name, Payload, PayloadSize, Span, Start, SubscriberId, Tick,
+  bytes_for, header_size, is_one_each, total_size,
 }
 import ./topic { Topic, Violation }
 import ./unreserved { backlog }
@@ -188,7 +188,7 @@ spec fn is_policed(schedule: Schedule, topics: Map<Text, Topic>) -> Bool {
   every lane in schedule.lanes {
     topics.get(lane.topic) is some(topic)
       and topic.declaration == lane.declaration
-      and lane.mark <= topic.mark
+      and lane.mark <= max(topic.mark, schedule.now)
   }
 }
 
@@ -422,47 +422,78 @@ fn Broker.forget_if_unused(edit self, name: Str) {
 pub type Refusal = unknown_topic | unknown_link | full | no_room | too_tight(offer: Span)
 pub type SubscribeReply = subscribed(SubscriberId) | refused(Refusal)
 
-spec fn Broker.can_promise(self, topic_name: Str, link_name: Str, deadline: Span) -> Bool {
+// The message from before it subscribed that a new subscriber is sent first, if there is one.
+fn Broker.kept_for(self, topic: Str, start: Start) -> Frozen<Frame>? {
+  claim if start is :next or @is_closing { result is none }
+  claim if start is :latest and not @is_closing { result == @topics.get(topic)?.kept }
+
+  if start is :latest and not @is_closing { @topics.get(topic)?.kept } else { none }
+}
+
+spec fn Broker.can_promise(
+  self,
+  topic_name: Str,
+  link_name: Str,
+  deadline: Span,
+  start: Start,
+) -> Bool {
+  has_kept = @kept_for(topic_name, start) is not none
   @topics.get(topic_name) is some(topic)
     and @links.get(link_name) is some(link)
     and link.reserved.lanes.size < max_lanes_per_link
-    and link.reserved.has_room_for(demand.worst_case(topic.declaration, deadline))
+    and link.reserved.has_room_for(demand.worst_case(topic.declaration, deadline, has_kept))
 }
 
 spec fn Broker.has_added(self, id: SubscriberId, added: Subscription, before: Broker) -> Bool {
   not before.subscriptions.has(id) and @subscriptions.get(id) == added
 }
 
-pub fn Broker.reserve(edit self, topic: Name, link_name: Name, deadline: Span) -> SubscribeReply {
+pub fn Broker.reserve(
+  edit self,
+  topic: Name,
+  link_name: Name,
+  deadline: Span,
+  start: Start = :next,
+) -> SubscribeReply {
   claim match result {
     :subscribed(id) => @links[link_name].reserved.lanes
       == (old @links)[link_name].reserved.lanes
-        + [Lane.new(id, topic, @topics[topic].declaration, deadline)]
-    :refused(:too_tight(offer)) => offer > deadline
-      and every other: Span { @can_promise(topic, link_name, other) == (other >= offer) }
-    :refused(_) => every other: Span { not @can_promise(topic, link_name, other) }
+        + [Lane.new(id, topic, @topics[topic].declaration, deadline, @kept_for(topic, start), @now)]
+    :refused(:too_tight(offer)) => offer > deadline and every other: Span {
+      @can_promise(topic, link_name, other, start) == (other >= offer)
+    }
+    :refused(_) => every other: Span { not @can_promise(topic, link_name, other, start) }
   }
 
-  // The deadline that's kept is the one that was asked for, and it's sent nothing from before.
+  // It has the deadline that was asked for. It's sent nothing from before, unless it asked for the
+  // kept message, which is then all that's queued and is due a deadline from now.
   claim if result is :subscribed(id) {
     @links[link_name].reserved.lane_of(id) is some(lane)
       and lane.deadline == deadline
-      and lane.queue.size == 0
+      and if start is :latest and not @is_closing and @topics[topic].kept is some(frame) {
+        lane.queue.size == 1
+          and lane.unsent() == frame.value
+          and lane.queue[0].due == @now + deadline
+      } else {
+        lane.queue.size == 0
+      }
   }
 
-  claim (result is :subscribed(_)) == (old self).can_promise(topic, link_name, deadline)
+  claim (result is :subscribed(_)) == (old self).can_promise(topic, link_name, deadline, start)
 
   claim if result is :subscribed(id) {
     @has_added(id, Subscription { topic, link: link_name, is_reserved: true }, old self)
   }
 
   declaration = @topics.get(topic)?.declaration else return :refused(:unknown_topic)
+  kept = @kept_for(topic, start)
   edit link = @links.get(link_name) else return :refused(:unknown_link)
   if link.reserved.lanes.size >= max_lanes_per_link { return :refused(:full) }
 
   id = SubscriberId(@subscribers_so_far)
-  if not link.reserved.admit(id, topic, declaration, deadline) {
-    offer = link.reserved.tightest_deadline(declaration) else return :refused(:no_room)
+  if not link.reserved.admit(id, topic, declaration, deadline, kept) {
+    offer =
+      link.reserved.tightest_deadline(declaration, kept is not none) else return :refused(:no_room)
     return :refused(:too_tight(offer))
   }
 

@@ -12,6 +12,7 @@ data Sensor {
   interval: Span,
   slack: Slack,
   sent_at: List<Int> = [],
+  last_frame: List<u8> = [],
 }
 
 // From any tick to N ticks later, it may send 1 + (N + SLACK) ÷ INTERVAL messages.
@@ -38,6 +39,7 @@ data Desk {
 
 type Rig {
   has_slack: Bool,
+  has_latest: Bool,
   broker: Broker,
   links: List<LinkSetting>,
   rng: Rng,
@@ -46,10 +48,10 @@ type Rig {
   now: Int = 0,
 }
 
-fn Rig.new(seed: u64, has_slack: Bool) -> Rig {
+fn Rig.new(seed: u64, has_slack: Bool, has_latest: Bool) -> Rig {
   var rng = random.new(seed)
   links = link_names.map(name => LinkSetting { name, capacity: 5 + rng.below(60) })
-  var rig = Rig { has_slack, broker: Broker.new(links), links, rng }
+  var rig = Rig { has_slack, has_latest, broker: Broker.new(links), links, rng }
   for name in topic_names { rig.add_sensor(name, longest_interval: 30) }
   rig
 }
@@ -62,28 +64,60 @@ fn Rig.add_sensor(edit self, name: Name, longest_interval: Span) {
   @sensors.push(Sensor { name, largest, interval, slack })
 }
 
+fn Rig.draw_start(edit self) -> Start {
+  if @has_latest and @rng.below(3) > 0 { :latest } else { :next }
+}
+
+// What a new subscriber is owed from before it came, which may be nothing.
+fn Rig.first_frame(self, topic: Name, start: Start) -> List<u8> {
+  sensor = @sensors.first_where(each => each.name == topic) else panic("no such sensor")
+  if start is :latest { copy sensor.last_frame } else { [] }
+}
+
+fn Rig.add_desk(
+  edit self,
+  id: SubscriberId,
+  topic: Name,
+  link: Name,
+  deadline: Span?,
+  start: Start,
+) {
+  var desk = Desk { id, topic, link, deadline, expected: @first_frame(topic, start) }
+  if deadline is some(ticks) and not desk.expected.is_empty() {
+    desk.promises.push(Promise { tick: @now + ticks, size: desk.expected.size })
+  }
+
+  @desks.push(desk)
+}
+
 // Reserved subscribers take the tightest deadline on offer, which keeps the links close to full.
 fn Rig.join(edit self) {
   topic = topic_names[@rng.below(topic_names.size)]
   link = link_names[@rng.below(link_names.size)]
+  var start = @draw_start()
   var deadline: Span? = none
   var reply = if @rng.below(6) == 0 {
+    start = :next
     @broker.subscribe_unreserved(topic, link)
   } else {
     wish: Span = 1 + @rng.below(5)
     deadline = wish
-    @broker.reserve(topic, link, wish)
+    @broker.reserve(topic, link, wish, start)
   }
 
   if reply is :refused(:too_tight(offer)) {
-    // An offer stays good while messages flow, so long as nobody else is admitted.
-    for _ in 0..@rng.below(3) { @step() }
+    // An offer stays good while messages flow, so long as nobody else is admitted. But one that's
+    // made while nothing is kept doesn't allow for a kept message.
+    if start is :next or not @first_frame(topic, start).is_empty() {
+      for _ in 0..@rng.below(3) { @step() }
+    }
+
     deadline = offer
-    reply = @broker.reserve(topic, link, offer)
+    reply = @broker.reserve(topic, link, offer, start)
     expect reply is :subscribed(_)
   }
 
-  if reply is :subscribed(id) { @desks.push(Desk { id, topic, link, deadline }) }
+  if reply is :subscribed(id) { @add_desk(id, topic, link, deadline, start) }
 }
 
 // The most harmful time to leave is just after being served ahead of the others.
@@ -110,6 +144,7 @@ fn Rig.publish(edit self, at: Size) {
   sequence = u32(sensor.sent_at.size)
   frame = concat([u32(size).be_bytes(), sequence.be_bytes(), u32(@now).be_bytes(), payload])
   sensor.sent_at.push(@now)
+  sensor.last_frame = frame
   for edit desk in @desks {
     if desk.topic != sensor.name { continue }
     desk.expected.extend(frame)
@@ -168,7 +203,7 @@ fn Rig.step(edit self) {
 test "while subscribers come and go and publishers overrun, no promise or link is broken" (
   seed: u64,
 ) {
-  var rig = Rig.new(seed, has_slack: each(false, true))
+  var rig = Rig.new(seed, has_slack: each(false, true), has_latest: each(false, true))
   for _ in 0..150 {
     if rig.rng.below(2) == 0 { rig.leave() }
     for _ in 0..rig.rng.below(4) { rig.join() }
@@ -176,21 +211,24 @@ test "while subscribers come and go and publishers overrun, no promise or link i
   }
 }
 
-// A new sensor is subscribed to as tightly as the radio allows, and at once sends its rare burst.
 fn Rig.raise_alarm(edit self) {
-  topic: Name = "alarm-{@sensors.size}"
-  @add_sensor(topic, longest_interval: 10_000)
+  @add_sensor("alarm-{@sensors.size}", longest_interval: 10_000)
+  @reserve_and_burst(@sensors.size - 1, :next)
+}
 
+// A sensor is subscribed to as tightly as the radio allows, and at once sends its rare burst.
+fn Rig.reserve_and_burst(edit self, at: Size, start: Start) {
+  topic = @sensors[at].name
   var deadline: Span = 1
-  var reply = @broker.reserve(topic, "radio", deadline)
+  var reply = @broker.reserve(topic, "radio", deadline, start)
   if reply is :refused(:too_tight(offer)) {
     deadline = offer
-    reply = @broker.reserve(topic, "radio", offer)
+    reply = @broker.reserve(topic, "radio", offer, start)
     expect reply is :subscribed(_)
   }
 
-  if reply is :subscribed(id) { @desks.push(Desk { id, topic, link: "radio", deadline }) }
-  @publish_burst(@sensors.size - 1)
+  if reply is :subscribed(id) { @add_desk(id, topic, "radio", deadline, start) }
+  @publish_burst(at)
 }
 
 fn Rig.dismiss_served(edit self) {
@@ -204,7 +242,7 @@ fn Rig.dismiss_served(edit self) {
 // In the test above, frequent messages make the check so cautious that there's always spare room.
 // Here there's none, so a newcomer that's given a leaver's room too soon makes someone else late.
 test "a run of subscribers that each take one message and leave makes nobody late" (seed: u64) {
-  var rig = Rig.new(seed, has_slack: each(false, true))
+  var rig = Rig.new(seed, has_slack: each(false, true), has_latest: false)
   for _ in 0..30 {
     for _ in rig.desks.size..4 { rig.raise_alarm() }
     rig.tick()
@@ -212,6 +250,24 @@ test "a run of subscribers that each take one message and leave makes nobody lat
   }
 
   expect rig.sensors.size > 4
+}
+
+// Each sensor has been quiet for long enough to send a whole burst straight after its kept message.
+test "a run of subscribers that each take a kept message and a burst makes nobody late" (
+  seed: u64,
+) {
+  var rig = Rig.new(seed, has_slack: each(false, true), has_latest: true)
+  for number in 0..40 { rig.add_sensor("alarm-{number}", longest_interval: 200) }
+  for at in 0..rig.sensors.size { rig.publish(at) }
+  for _ in 0..200 { rig.tick() }
+
+  for at in 0..rig.sensors.size {
+    rig.reserve_and_burst(at, :latest)
+    while rig.desks.size >= 3 {
+      rig.tick()
+      rig.dismiss_served()
+    }
+  }
 }
 
 test "a link's subscribers are limited, and unreserved ones can't crowd out the reserved" {

@@ -4,25 +4,26 @@
 // The bytes that one subscription can have due rise in steps, one for each message. The check uses
 // the straight line over the tops of those steps, which makes it conservative, and quick.
 
-import ./terms { Capacity, Declaration, Slack, Span, max_frame_size, max_span }
+import ./terms { Capacity, Declaration, Lead, Span, max_frame_size, max_span }
 
 // Bursts and rates are in parts of a byte, and are rounded up. This number is divisible by 1 to 16,
 // so most short intervals need no rounding.
 pub const parts_per_byte = 720_720
 
 pub type Rate = Int where 0 <= it <= max_frame_size * parts_per_byte
-pub type Burst = Int where 0 <= it <= (1 + max_span) * max_frame_size * parts_per_byte
+pub type Burst = Int where 0 <= it <= (1 + 2 * max_span) * max_frame_size * parts_per_byte
 pub type Delay = Int where 0 <= it <= 2 * max_span
 
 // At most `burst` falls due `delay` ticks from now, and at most `rate` in each tick after
 // that.
 pub data Demand { burst: Burst, delay: Delay, rate: Rate }
 
-// The most that a subscription can demand, whenever it starts to.
-pub fn worst_case(declaration: Declaration, deadline: Span) -> Demand {
+// The most that a subscription can demand, whenever it starts to. If it has a kept message to be
+// sent, a whole burst may follow at once, and fall due in the same tick.
+pub fn worst_case(declaration: Declaration, deadline: Span, has_kept: Bool = false) -> Demand {
+  lead: Lead = declaration.slack + if has_kept { declaration.interval } else { 0 }
   Demand {
-    burst: declaration.largest_frame() * parts_per_byte
-      + head_start(declaration, declaration.slack),
+    burst: declaration.largest_frame() * parts_per_byte + head_start(declaration, lead),
     delay: deadline,
     rate: rate_of(declaration),
   }
@@ -43,8 +44,8 @@ pub proof fn a_little_slack_costs_little(declaration: Declaration, deadline: Spa
 
 // How much more a publisher can send by running `slack` ticks ahead. It isn't the rate times the
 // slack, which would multiply the rate's rounding.
-pub fn head_start(declaration: Declaration, slack: Slack) -> Int {
-  claim 0 <= result <= max_span * max_frame_size * parts_per_byte
+pub fn head_start(declaration: Declaration, slack: Lead) -> Int {
+  claim 0 <= result <= 2 * max_span * max_frame_size * parts_per_byte
   claim (result - 1) * declaration.interval
     < declaration.largest_frame() * parts_per_byte * slack
     <= result * declaration.interval
@@ -61,8 +62,8 @@ pub fn rate_of(declaration: Declaration) -> Rate {
 // Each tick earns a tick of slack, and each frame spends an interval of it. The rate covers that.
 pub proof fn rate_covers_slack(
   declaration: Declaration,
-  before: Slack,
-  after: Slack,
+  before: Lead,
+  after: Lead,
   ticks: Int,
   frames: Int,
 ) {

@@ -1,4 +1,4 @@
-import ./terms { header_size }
+import ./terms { Slack, header_size }
 
 fn lane(frame_size: Int, interval: Span, deadline: Span, slack: Slack = 0) -> Demand {
   worst_case(Declaration { largest: frame_size - header_size, interval, slack }, deadline)
@@ -64,4 +64,14 @@ test "what passes the check also fits when whole messages are counted" (
 
     expect due <= capacity * ticks
   }
+}
+
+test "a kept message costs one more largest frame at the deadline, and nothing in the long run" {
+  shock = Declaration { largest: 88, interval: 1, slack: 3 }
+  expect fit([worst_case(shock, deadline: 5, has_kept: true)], 100)
+  expect not fit([worst_case(shock, deadline: 4, has_kept: true)], 100)
+
+  rarest = Declaration { largest: 988, interval: max_span, slack: max_span }
+  expect fit([worst_case(rarest, deadline: 1, has_kept: true)], 3000)
+  expect not fit([worst_case(rarest, deadline: 1, has_kept: true)], 2999)
 }

@@ -2,12 +2,12 @@
 // connection of its own, so a frame can be cut at any byte and resumed in a later tick at no cost.
 
 import ./demand { Demand, Horizon, head_start, parts_per_byte, rate_covers_slack }
-import ./terms { Declaration, Frame, Name, Slack, Span, SubscriberId, Tick }
+import ./terms { Declaration, Frame, Lead, Name, Slack, Span, SubscriberId, Tick }
 
 pub data Message {
   frame: Frozen<Frame>,
-  due: Int,           // the last tick in which the frame's final byte may leave
-  slack_left: Slack,  // how much of its publisher's slack it didn't use
+  due: Int,          // the last tick in which the frame's final byte may leave
+  slack_left: Lead,  // how much of its publisher's slack it didn't use
 }
 
 // The bytes that a message takes in a queue, apart from its frame, which the lanes share.
@@ -24,7 +24,7 @@ pub type Lane {
   pub readonly topic: Name,
   pub readonly declaration: Declaration,
   pub readonly deadline: Span,
-  // like its topic's, but moved only by the messages that it's been given
+  // like its topic's, but it starts at the lane's first tick, and only later messages move it
   pub readonly mark: Int = 0,
   pub readonly queue: Deque<Message> = Deque(),
   pub readonly sent: Size = 0,  // how many bytes of the first message have left
@@ -36,8 +36,12 @@ pub type Lane {
   // What's queued obeyed the declaration, in its size and in its spacing.
   claim every message in @queue.items() {
     message.frame.size <= @declaration.largest_frame()
-      and message.slack_left <= @declaration.slack
       and message.soonest_due() + @declaration.interval <= @next_allowed() + @deadline
+  }
+
+  // Only a kept message, which comes first, leaves more than the slack.
+  claim every at, message in @queue.items() {
+    message.slack_left <= @declaration.slack + if at == 0 { @declaration.interval } else { 0 }
   }
   claim is_spaced(@queue.items(), @declaration.interval)
 
@@ -50,13 +54,26 @@ spec fn is_spaced(messages: [Message], interval: Int) -> Bool {
   }
 }
 
+// A kept message is due as if it had arrived now. But it uses none of its publisher's allowance, so
+// it leaves the whole slack and the interval that any other message would have spent.
 pub fn Lane.new(
   subscriber: SubscriberId,
   topic: Name,
   declaration: Declaration,
   deadline: Span,
+  kept: Frozen<Frame>?,
+  now: Tick,
 ) -> Lane {
-  Lane { subscriber, topic, declaration, deadline }
+  proved require if kept is some(frame) { frame.size <= declaration.largest_frame() }
+
+  var lane = Lane { subscriber, topic, declaration, deadline, mark: now }
+  if kept is some(frame) {
+    slack_left = declaration.slack + declaration.interval
+    lane.queue.push_back(Message { frame, due: now + deadline, slack_left })
+    lane.unsent_size = frame.size
+  }
+
+  lane
 }
 
 pub fn Lane.worst_case(self) -> Demand { demand.worst_case(@declaration, @deadline) }
@@ -89,7 +106,7 @@ pub spec fn Lane.has_message_due_by(self, tick: Int) -> Bool {
 
 // The first message that can fall due, whether it's queued or yet to come: its unsent size, the
 // ticks until it's due, and the slack that it leaves.
-spec fn Lane.first_owed(self, now: Int) -> (Int, Int, Slack) {
+spec fn Lane.first_owed(self, now: Int) -> (Int, Int, Lead) {
   if @queue.size > 0 {
     (@queue[0].frame.size - @sent, @queue[0].due - now, @queue[0].slack_left)
   } else {
@@ -119,7 +136,7 @@ pub fn Lane.outlook(self, now: Tick) -> Demand {
     (message.frame.size - @sent, message.due - now, message.slack_left)
   } else {
     wait = max(max(@mark, now) - now - @declaration.slack, 0)
-    (@declaration.largest_frame(), wait + @deadline, @slack_left(now))
+    (@declaration.largest_frame(), wait + @deadline, Lead(@slack_left(now)))
   }
 
   // The head start covers the rest of a burst, whether that's queued or yet to come.

@@ -3,7 +3,14 @@ fn frame_of(text: Str) -> Frozen<Frame> {
 }
 
 test "frames leave in order, cut wherever the room ends" {
-  var lane = Lane.new(SubscriberId(1), "strain", Declaration { largest: 4, interval: 2 }, 5)
+  var lane = Lane.new(
+    SubscriberId(1),
+    "strain",
+    Declaration { largest: 4, interval: 2 },
+    5,
+    kept: none,
+    now: 0,
+  )
   lane.enqueue(frame_of("the first frame"), 10)
   lane.enqueue(frame_of("and a second"), 12)
 

@@ -97,10 +97,10 @@ pub proof fn idle_link_counts_only_worst_cases(schedule: Schedule, wanted: Deman
 
 // The worst cases alone aren't enough. A subscriber that has just left may have been sent its bytes
 // ahead of the others, who then need the room that it seems to have freed.
-fn Schedule.admits(self, declaration: Declaration, deadline: Span) -> Bool {
-  claim result == @has_room_for(demand.worst_case(declaration, deadline))
+fn Schedule.admits(self, declaration: Declaration, deadline: Span, has_kept: Bool) -> Bool {
+  claim result == @has_room_for(demand.worst_case(declaration, deadline, has_kept))
 
-  wanted = demand.worst_case(declaration, deadline)
+  wanted = demand.worst_case(declaration, deadline, has_kept)
   worst = @lanes.map(lane => lane.worst_case()) + [wanted]
   outlooks = @outlooks() + [wanted]
   demand.fit(worst, @capacity) and demand.fit(outlooks, @capacity)
@@ -119,15 +119,18 @@ fn Schedule.outlooks(self) -> List<Demand> {
   outlooks
 }
 
-// Adds a lane and returns true, if the link has room for it.
+// Adds a lane and returns true, if the link has room for it and for any kept message that it starts
+// with.
 pub fn Schedule.admit(
   edit self,
   subscriber: SubscriberId,
   topic: Name,
   declaration: Declaration,
   deadline: Span,
+  kept: Frozen<Frame>? = none,
 ) -> Bool {
   proved require @lane_of(subscriber) is none
+  proved require if kept is some(frame) { frame.size <= declaration.largest_frame() }
   claim every id: SubscriberId {
     if result and id == subscriber {
       @lane_of(id) is some(lane) and lane.topic == topic
@@ -136,49 +139,52 @@ pub fn Schedule.admit(
     }
   }
 
-  claim result == (old self).has_room_for(demand.worst_case(declaration, deadline))
+  claim result
+    == (old self).has_room_for(demand.worst_case(declaration, deadline, kept is not none))
   claim if result {
-    @lanes == old @lanes + [Lane.new(subscriber, topic, declaration, deadline)]
+    @lanes == old @lanes + [Lane.new(subscriber, topic, declaration, deadline, kept, @now)]
   } else {
     @lanes == old @lanes
   }
 
-  if not @admits(declaration, deadline) { return false }
-  @lanes.push(Lane.new(subscriber, topic, declaration, deadline))
+  if not @admits(declaration, deadline, kept is not none) { return false }
+  @lanes.push(Lane.new(subscriber, topic, declaration, deadline, kept, @now))
   true
 }
 
 // The shortest deadline that would be accepted for a topic, if any would.
-pub fn Schedule.tightest_deadline(self, declaration: Declaration) -> Span? {
+pub fn Schedule.tightest_deadline(self, declaration: Declaration, has_kept: Bool = false) -> Span? {
   claim every deadline: Span {
-    @has_room_for(demand.worst_case(declaration, deadline))
+    @has_room_for(demand.worst_case(declaration, deadline, has_kept))
       == (result is some(tightest) and deadline >= tightest)
   }
 
   var low: Span = 1, high: Span = max_span
-  if not @admits(declaration, high) {
-    prove every deadline: Span { not @has_room_for(demand.worst_case(declaration, deadline)) } by {
-      looser_is_easier(self, declaration, deadline, high)
+  if not @admits(declaration, high, has_kept) {
+    prove every deadline: Span {
+      not @has_room_for(demand.worst_case(declaration, deadline, has_kept))
+    } by {
+      looser_is_easier(self, declaration, has_kept, deadline, high)
     }
 
     return none
   }
 
   while low < high {
-    invariant low <= high and @has_room_for(demand.worst_case(declaration, high))
-    invariant low == 1 or not @has_room_for(demand.worst_case(declaration, low - 1))
+    invariant low <= high and @has_room_for(demand.worst_case(declaration, high, has_kept))
+    invariant low == 1 or not @has_room_for(demand.worst_case(declaration, low - 1, has_kept))
 
     middle = (low + high) / 2
-    if @admits(declaration, middle) { high = middle } else { low = middle + 1 }
+    if @admits(declaration, middle, has_kept) { high = middle } else { low = middle + 1 }
   }
 
   prove every deadline: Span {
-    @has_room_for(demand.worst_case(declaration, deadline)) == (deadline >= high)
+    @has_room_for(demand.worst_case(declaration, deadline, has_kept)) == (deadline >= high)
   } by {
     if deadline >= high {
-      looser_is_easier(self, declaration, high, deadline)
+      looser_is_easier(self, declaration, has_kept, high, deadline)
     } else {
-      looser_is_easier(self, declaration, deadline, high - 1)
+      looser_is_easier(self, declaration, has_kept, deadline, high - 1)
     }
   }
 

@@ -91,6 +91,20 @@ test "bursts leave by deadline, and the older subscription's goes first in a tie
   expect schedule.tick_sizes() == [40, 30]
 }
 
+test "a kept message takes room only until it has left" {
+  var schedule = Schedule.new(100)
+  valve = Declaration { largest: 88, interval: 1000 }
+  kept = Frozen.of(Frame.of(List.filled(100, u8(0))) else panic("not a frame's size"))
+  expect schedule.tightest_deadline(valve, has_kept: true) == 2
+  expect schedule.admit(SubscriberId(1), "topic-1", valve, 2, kept)
+
+  // The kept message and the next one may need both of the next two ticks.
+  newcomer = Declaration { largest: 38, interval: 1000 }
+  expect schedule.tightest_deadline(newcomer) == 3
+  expect schedule.tick_sizes() == [100]
+  expect schedule.tightest_deadline(newcomer) == 1
+}
+
 fn steps_so_far() -> Int {
   runtime.read(:test_steps) else panic("a test counts its steps")
 }

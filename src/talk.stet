@@ -50,7 +50,7 @@ pub fn handle_connection(edit connection: Connection, tick_length: Duration) {
       :subscribe(topic, link, deadline) => {
         if publisher is not none { return connection.send("bad\n") }
         reply = match deadline {
-          some(ticks) => Hub.reserve(topic, link, ticks)
+          some(ticks) => Hub.reserve(topic, link, ticks, :next)
           none => Hub.subscribe_unreserved(topic, link)
         }
 

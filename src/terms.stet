@@ -28,6 +28,10 @@ pub type Span = Int where 1 <= it <= max_span
 // How many ticks a publisher may run ahead of its steady pace.
 pub type Slack = Int where 0 <= it <= max_span
 
+// How many ticks a subscriber's messages may run ahead of the steady pace. A kept message adds an
+// interval to the slack, since its publisher doesn't have to wait for it.
+pub type Lead = Int where 0 <= it <= 2 * max_span
+
 // The bytes that a link carries in one tick.
 pub type Capacity = Int where 1 <= it <= max_capacity
 
@@ -38,6 +42,9 @@ pub type Payload = List<u8> where it.size <= max_payload_size
 pub type Frame = List<u8> where header_size <= it.size <= max_frame_size
 
 pub type SubscriberId = distinct Int
+
+// Whether a subscriber starts from its topic's next message, or from the one that's kept.
+pub type Start = next | latest
 
 // The bytes that one tick sends to one subscriber.
 pub data Delivery { subscriber: SubscriberId, bytes: List<u8> = [] }

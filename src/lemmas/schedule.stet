@@ -68,9 +68,15 @@ proof fn fewer_lanes_fit(lanes: [Lane], gone: SubscriberId, capacity: Int, now: 
   claim is_feasible(worst_cases(rest), capacity) and can_pay(rest, capacity, now)
 }
 
-proof fn looser_is_easier(schedule: Schedule, declaration: Declaration, tight: Span, loose: Span) {
-  spec harder = demand.worst_case(declaration, tight)
-  spec easier = demand.worst_case(declaration, loose)
+proof fn looser_is_easier(
+  schedule: Schedule,
+  declaration: Declaration,
+  has_kept: Bool,
+  tight: Span,
+  loose: Span,
+) {
+  spec harder = demand.worst_case(declaration, tight, has_kept)
+  spec easier = demand.worst_case(declaration, loose, has_kept)
 
   require tight <= loose
 

@@ -98,8 +98,10 @@ pub type Broker {
   claim every method except [publish] { @keeps_topics_as_they_are(old self) }
   claim every method except [remove_publisher] { @keeps_publishers(old self) }
 
-  // Only a message adds to what unreserved traffic holds, and `publish` limits that.
-  claim every method except [publish] { @allowance_used <= old @allowance_used }
+  // Only a new message or a kept one adds to what unreserved traffic holds, and these limit that.
+  claim every method except [publish, subscribe_unreserved] {
+    @allowance_used <= old @allowance_used
+  }
 
   claim every method { @keeps_capacities(old self) }
   claim every method except [finish_idle_streams] { @is_closing == old @is_closing }
@@ -502,10 +504,29 @@ pub fn Broker.reserve(
   :subscribed(id)
 }
 
-pub fn Broker.subscribe_unreserved(edit self, topic: Name, link_name: Name) -> SubscribeReply {
+// Like any message, a kept one is missed if its copy wouldn't fit in `allowance`.
+pub fn Broker.subscribe_unreserved(
+  edit self,
+  topic: Name,
+  link_name: Name,
+  start: Start = :next,
+  allowance: Size = 0,
+) -> SubscribeReply {
+  claim @allowance_used <= max(old @allowance_used, allowance)
+  claim start is :latest or @allowance_used == old @allowance_used
+
   claim if result is :subscribed(id) {
     @has_added(id, Subscription { topic, link: link_name, is_reserved: false }, old self)
-      and @links[link_name].unreserved.feed_of(id)?.unsent.size == 0
+  }
+
+  // It's sent nothing from before, unless it asked for the kept message and that fits.
+  claim if result is :subscribed(id) {
+    spec room = allowance - old @allowance_used
+    @links[link_name].unreserved.feed_of(id) is some(feed) and match @topics[topic].kept {
+      some(frame) if start is :latest and not @is_closing and frame.size <= room =>
+        feed.unsent == frame.value
+      else => feed.unsent.size == 0
+    }
   }
 
   claim (result is :subscribed(_))
@@ -514,11 +535,18 @@ pub fn Broker.subscribe_unreserved(edit self, topic: Name, link_name: Name) -> S
       and was.unreserved.feeds.size < max_feeds_per_link)
 
   if not @topics.has(topic) { return :refused(:unknown_topic) }
+  kept = @kept_for(topic, start)
   edit link = @links.get(link_name) else return :refused(:unknown_link)
   if link.unreserved.feeds.size >= max_feeds_per_link { return :refused(:full) }
 
+  var unsent = List<u8>()
+  if kept is some(frame) and frame.size <= allowance - @allowance_used {
+    unsent.extend(frame.value)
+    @allowance_used += frame.size
+  }
+
   id = SubscriberId(@subscribers_so_far)
-  link.unreserved.add(id, topic)
+  link.unreserved.add(id, topic, unsent)
   @subscriptions[id] = Subscription { topic, link: link_name, is_reserved: false }
   @subscribers_so_far += 1
   :subscribed(id)

@@ -94,11 +94,10 @@ fn Rig.add_desk(
 fn Rig.join(edit self) {
   topic = topic_names[@rng.below(topic_names.size)]
   link = link_names[@rng.below(link_names.size)]
-  var start = @draw_start()
+  start = @draw_start()
   var deadline: Span? = none
   var reply = if @rng.below(6) == 0 {
-    start = :next
-    @broker.subscribe_unreserved(topic, link)
+    @broker.subscribe_unreserved(topic, link, start, ample)
   } else {
     wish: Span = 1 + @rng.below(5)
     deadline = wish
@@ -442,4 +441,26 @@ test "a topic keeps the last message that it accepted, unless it's a log" {
   } else {
     expect broker.topics["valve"].kept == Frozen.of(protocol.encode_frame(1, 1, ['b']))
   }
+}
+
+test "an unreserved copy of a kept message comes out of the allowance, or is missed whole" {
+  var broker = Broker.new([LinkSetting { name: "cable", capacity: 1000 }])
+  _ = broker.declare("valve", Declaration { largest: 0, interval: 1 })
+  expect broker.publish("valve", [], ample) == :accepted(0)
+  broker.tick()
+
+  // There's room for two frames.
+  allowance = each(24, 35)
+  displays = List.filled_by(
+    3,
+    _ => accepted(broker.subscribe_unreserved("valve", "cable", :latest, allowance)),
+  )
+  expect broker.publish("valve", [], allowance) == :accepted(1)
+  broker.tick()
+  expect broker.publish("valve", [], ample) == :accepted(2)
+  broker.tick()
+
+  kept = protocol.encode_frame(0, 0, [])
+  next = protocol.encode_frame(2, 2, [])
+  expect displays.map(id => broker.take_output(id).bytes) == [kept + next, kept + next, next]
 }

@@ -51,7 +51,7 @@ pub fn handle_connection(edit connection: Connection, tick_length: Duration) {
         if publisher is not none { return connection.send("bad\n") }
         reply = match deadline {
           some(ticks) => Hub.reserve(topic, link, ticks, :next)
-          none => Hub.subscribe_unreserved(topic, link)
+          none => Hub.subscribe_unreserved(topic, link, :next, 0)
         }
 
         match reply {

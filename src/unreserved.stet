@@ -25,12 +25,17 @@ pub fn Unreserved.new() -> Unreserved { Unreserved {} }
 
 pub spec fn backlog(feeds: [Feed]) -> Int { feeds.sum(feed => feed.unsent.size) }
 
-pub fn Unreserved.add(edit self, subscriber: SubscriberId, topic: Name) {
+pub fn Unreserved.add(
+  edit self,
+  subscriber: SubscriberId,
+  topic: Name,
+  take unsent: List<u8> = [],
+) {
   proved require @feed_of(subscriber) is none
-  claim @feed_of(subscriber) == Feed { subscriber, topic }
+  claim @feed_of(subscriber) == Feed { subscriber, topic, unsent }
   claim every id: SubscriberId { id == subscriber or @feed_of(id) == (old self).feed_of(id) }
 
-  @feeds.push(Feed { subscriber, topic })
+  @feeds.push(Feed { subscriber, topic, unsent })
 }
 
 pub fn Unreserved.remove(edit self, subscriber: SubscriberId) {

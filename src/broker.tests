@@ -238,6 +238,13 @@ fn Rig.dismiss_served(edit self) {
   @desks.retain(desk => not desk.promises.is_empty())
 }
 
+fn Rig.tick_until_fewer_than(edit self, desks: Size) {
+  while @desks.size >= desks {
+    @tick()
+    @dismiss_served()
+  }
+}
+
 // In the test above, frequent messages make the check so cautious that there's always spare room.
 // Here there's none, so a newcomer that's given a leaver's room too soon makes someone else late.
 test "a run of subscribers that each take one message and leave makes nobody late" (seed: u64) {
@@ -262,11 +269,10 @@ test "a run of subscribers that each take a kept message and a burst makes nobod
 
   for at in 0..rig.sensors.size {
     rig.reserve_and_burst(at, :latest)
-    while rig.desks.size >= 3 {
-      rig.tick()
-      rig.dismiss_served()
-    }
+    rig.tick_until_fewer_than(3)
   }
+
+  rig.tick_until_fewer_than(1)
 }
 
 test "a link's subscribers are limited, and unreserved ones can't crowd out the reserved" {

@@ -757,3 +757,118 @@ test "if no topic has slack, a message only needs memory once it has all arrived
     expect send("rig", ".25\n") == "ok 0\n"
   })
 }
+
+test "with `latest`, a new subscriber starts from the kept message, and without it gets nothing" {
+  with_server(radio: 100, () => {
+    expect send("rig", "declare valve 8 1000\n") == "ok\n"
+    expect publish("rig", "open") == "ok 0\n"
+
+    wait_for_tick(20)
+    expect send("archive", "subscribe valve radio\n") == "ok\n"
+    expect send("display", "subscribe valve radio 5 latest\n") == "ok\n"
+    expect receive("display").is_empty()
+    wait_for_tick(21)
+    expect receive("display") == frame(sequence: 0, tick: 0, "open")
+    wait(10s)
+    expect receive("display").is_empty() and receive("archive").is_empty()
+  })
+}
+
+test "a refused message doesn't replace the kept one, and the next that's accepted follows it" {
+  with_server(radio: 100, () => {
+    expect send("rig", "declare valve 8 10\n") == "ok\n"
+    expect publish("rig", "a") == "ok 0\n"
+    wait_for_tick(10)
+    expect publish("rig", "b") == "ok 10\n"
+    wait_for_tick(11)
+    expect publish("rig", "c") == "refused too_soon 20\n"
+    expect publish("rig", "123456789") == "refused too_large\n"
+
+    wait_for_tick(12)
+    expect send("display", "subscribe valve radio 5 latest\n") == "ok\n"
+    wait_for_tick(20)
+    expect publish("rig", "d") == "ok 20\n"
+    wait(10s)
+    expect receive("display")
+      == frame(sequence: 1, tick: 10, "b") + frame(sequence: 2, tick: 20, "d")
+  })
+}
+
+test "while nothing is kept, `latest` makes no difference" {
+  with_server(radio: 100, () => {
+    expect send("rig", "declare strain 488 10\n") == "ok\n"
+    expect send("display", "subscribe strain radio 4 latest\n") == "refused too_tight 5\n"
+    expect send("display", "subscribe strain radio 5 latest\n") == "ok\n"
+    wait(10s)
+    expect receive("display").is_empty()
+
+    first = publish_frame("rig", sequence: 0, 488)
+    wait(20s)
+    expect receive("display") == first
+  })
+}
+
+test "an unreserved subscriber is sent the kept message a tick's worth at a time" {
+  with_server(radio: 100, () => {
+    expect send("rig", "declare map 238 1000\n") == "ok\n"
+    whole = publish_frame("rig", sequence: 0, 238)
+
+    wait_for_tick(20)
+    expect send("display", "subscribe map radio latest\n") == "ok\n"
+    for part in [whole[..100], whole[100..200], whole[200..], whole[..0]] {
+      next_tick()
+      expect receive("display") == part
+    }
+  })
+}
+
+test "a kept message outlasts its publisher, but not its topic" {
+  with_server(radio: 100, () => {
+    expect send("rig", "declare valve 8 1000\n") == "ok\n"
+    expect send("archive", "subscribe valve radio\n") == "ok\n"
+    expect publish("rig", "open") == "ok 0\n"
+    close("rig")
+    wait(100ms)
+    if each(false, true) {
+      expect send("spare", "declare valve 8 1000\n") == "ok\n"
+      close("spare")
+    }
+
+    expect send("display", "subscribe valve radio 5 latest\n") == "ok\n"
+    next_tick()
+    expect receive("display") == frame(sequence: 0, tick: 0, "open")
+
+    close("archive")
+    close("display")
+    wait(100ms)
+    expect send("rig", "declare valve 8 1000\n") == "ok\n"
+    expect send("display", "subscribe valve radio 5 latest\n") == "ok\n"
+    wait(10s)
+    expect receive("display").is_empty()
+  })
+}
+
+test "a topic that may be over 1,024 bytes keeps nothing, however small its messages are" {
+  with_server(radio: 100, () => {
+    for (topic, largest) in [("page", 1024), ("log", 1025)] {
+      expect send(topic, "declare {topic} {largest} 1000\n") == "ok\n"
+      expect publish(topic, "hi") == "ok 0\n"
+    }
+
+    expect send("display", "subscribe page radio latest\n") == "ok\n"
+    expect send("archive", "subscribe log radio latest\n") == "ok\n"
+    wait(10s)
+    expect receive("display") == frame(sequence: 0, tick: 0, "hi") and receive("archive").is_empty()
+  })
+}
+
+test "`latest` comes once, at the end, and after a link" {
+  with_server(radio: 100, () => {
+    expect send("rig", "declare valve 8 1000\n") == "ok\n"
+    ending = each("latest 5", "5 latest latest", "5 last")
+    reply = write_bytes("a", "subscribe valve radio {ending}\n", 200ms)
+    expect reply.bytes() == "bad\n" and reply.is_closed()
+    expect send("b", "subscribe valve latest\n") == "refused unknown_link\n"
+    expect send("c", "subscribe pump radio 5 latest\n") == "refused unknown_topic\n"
+  })
+}

@@ -22,6 +22,10 @@ pub fn unreserved_allowance(topic: Str, size: PayloadSize) -> Size? {
   divide(limit, used, needed)
 }
 
+// The same for a new unreserved subscriber's copy of a kept message. That has no reserved copies,
+// and if there's no memory for it then it's missed, and not refused.
+pub fn allowance_for_kept(topic: Str) -> Size { unreserved_allowance(topic, size: 0) else 0 }
+
 // Whether to refuse a message before its payload has arrived. Bursts can fill the memory so far
 // that the runtime would kill a connection for collecting one.
 pub fn is_short_amid_bursts(topic: Str, size: PayloadSize) -> Bool {

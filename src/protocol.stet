@@ -1,5 +1,7 @@
 // The commands that clients send, and the frames that subscribers get. README.md describes them.
-import ./terms { Declaration, Frame, Name, Payload, PayloadSize, Slack, Span, Tick, header_size }
+import ./terms {
+  Declaration, Frame, Name, Payload, PayloadSize, Slack, Span, Start, Tick, header_size,
+}
 
 pub const max_line_size = 256
 
@@ -7,7 +9,7 @@ pub type Command =
   | clock
   | declare(topic: Name, declaration: Declaration)
   | publish(size: PayloadSize)
-  | subscribe(topic: Name, link: Name, deadline: Span?)
+  | subscribe(topic: Name, link: Name, deadline: Span?, start: Start)
 
 pub fn parse_command(line: [u8]) -> Command? {
   match (try line.utf8()).words().list() {
@@ -15,9 +17,12 @@ pub fn parse_command(line: [u8]) -> Command? {
     ["declare", topic, largest, interval] => parse_declare(topic, largest, interval, "0")
     ["declare", topic, largest, interval, slack] => parse_declare(topic, largest, interval, slack)
     ["publish", size] => :publish(try parse_payload_size(size))
-    ["subscribe", topic, link] => :subscribe(try Name.of(topic), try Name.of(link), none)
+    ["subscribe", topic, link] => parse_subscribe(topic, link, none, :next)
+    ["subscribe", topic, link, "latest"] => parse_subscribe(topic, link, none, :latest)
     ["subscribe", topic, link, deadline] =>
-      :subscribe(try Name.of(topic), try Name.of(link), try parse_span(deadline))
+      parse_subscribe(topic, link, try parse_span(deadline), :next)
+    ["subscribe", topic, link, deadline, "latest"] =>
+      parse_subscribe(topic, link, try parse_span(deadline), :latest)
     else => none
   }
 }
@@ -30,6 +35,10 @@ fn parse_declare(topic: Str, largest: Str, interval: Str, slack: Str) -> Command
   }
 
   :declare(try Name.of(topic), declaration)
+}
+
+fn parse_subscribe(topic: Str, link: Str, deadline: Span?, start: Start) -> Command? {
+  :subscribe(try Name.of(topic), try Name.of(link), deadline, start)
 }
 
 fn parse_payload_size(word: Str) -> PayloadSize? { PayloadSize.of(try word.parse_digits(10)) }
@@ -51,8 +60,19 @@ pub fn encode_frame(sequence: u32, accepted_at: Tick, payload: Payload) -> Frame
 
 expect encode_frame(7, (1 << 32) + 9, ['h', 'i']) == "\0\0\0\x02\0\0\0\x07\0\0\0\x09hi"
 
-expect parse_command("subscribe strain radio") == :subscribe("strain", "radio", none)
-expect parse_command("subscribe strain radio 3") == :subscribe("strain", "radio", 3)
+expect parse_command("subscribe strain radio") == :subscribe("strain", "radio", none, :next)
+expect parse_command("subscribe strain radio 3") == :subscribe("strain", "radio", 3, :next)
+
+expect parse_command("subscribe strain radio latest")
+  == :subscribe("strain", "radio", none, :latest)
+
+expect parse_command("subscribe strain radio 3 latest") == :subscribe("strain", "radio", 3, :latest)
+expect parse_command("subscribe strain latest") == :subscribe("strain", "latest", none, :next)
+
+expect parse_command(
+  "subscribe strain radio {each("0 latest", "Latest", "3 next", "latest latest")}"
+) is none
+
 expect parse_command("subscribe strain radio {each("0", "1000001", "soon")}") is none
 
 expect parse_command("declare rig/strain-1 65536 1000000")

@@ -47,11 +47,14 @@ pub fn handle_connection(edit connection: Connection, tick_length: Duration) {
           connection.send(publish(topic, payload))
         }
       }
-      :subscribe(topic, link, deadline) => {
+      :subscribe(topic, link, deadline, start) => {
         if publisher is not none { return connection.send("bad\n") }
         reply = match deadline {
-          some(ticks) => Hub.reserve(topic, link, ticks, :next)
-          none => Hub.subscribe_unreserved(topic, link, :next, 0)
+          some(ticks) => Hub.reserve(topic, link, ticks, start)
+          none => {
+            allowance = if start is :latest { memory.allowance_for_kept(topic) } else { 0 }
+            Hub.subscribe_unreserved(topic, link, start, allowance)
+          }
         }
 
         match reply {

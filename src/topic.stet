@@ -2,7 +2,7 @@
 import ./terms { Declaration, Frame, Tick }
 
 // A topic whose payloads may be larger than this is a log, and keeps no message.
-pub const max_kept_size = 1024
+const max_kept_size = 1024
 
 pub type Topic {
   pub readonly declaration: Declaration,

@@ -872,3 +872,89 @@ test "`latest` comes once, at the end, and after a link" {
     expect send("c", "subscribe pump radio 5 latest\n") == "refused unknown_topic\n"
   })
 }
+
+test "a deadline has to fit the kept message and a burst straight after it" {
+  with_server(radio: 100, () => {
+    expect send("rig", "declare shock 88 10 30\n") == "ok\n"
+    expect publish("rig", "") == "ok 0\n"
+    expect send("display", "subscribe shock radio 4 latest\n") == "refused too_tight 5\n"
+
+    // The offer is still good once a larger message is kept.
+    kept = publish_frame("rig", sequence: 1, 88)
+    wait_for_tick(50)
+    expect send("display", "subscribe shock radio 5 latest\n") == "ok\n"
+    expect publish_burst("rig", 4, 88) == "ok 50\n".repeat(4)
+
+    wait_for_tick(55)
+    burst = List.filled_by(4, at => frame(u32(2 + at), tick: 50, "x".repeat(88))).join([])
+    expect receive("display") == kept + burst
+  })
+}
+
+test "subscribers that race a message each start from the last one before them, and miss none" {
+  with_server(radio: 100, () => {
+    expect send("rig", "declare valve 8 1 1\n") == "ok\n"
+    expect publish("rig", "shut") == "ok 0\n"
+
+    wait_for_tick(1)
+    requests = ["subscribe valve radio 5 latest\n", "subscribe valve radio latest\n"]
+    replies = simulate(only: [], () => tasks.map_index(3, i => {
+      if i == 2 { publish("rig", "open") } else { send("display-{i}", requests[i]) }
+    }))
+
+    expect replies == ["ok\n", "ok\n", "ok 1\n"]
+
+    wait_for_tick(2)
+    expect publish("rig", "half") == "ok 2\n"
+    wait_for_tick(3)
+    rest = frame(sequence: 1, tick: 1, "open") + frame(sequence: 2, tick: 2, "half")
+    for i in 0..2 {
+      expect [rest, frame(sequence: 0, tick: 0, "shut") + rest].has(receive("display-{i}"))
+    }
+  })
+}
+
+test "while memory is short, the kept message stays, and only reserved subscribers are sent it" {
+  with_server(() => {
+    expect send("rig", "declare valve 8 10 10\n") == "ok\n"
+    expect publish("rig", "open") == "ok 0\n"
+
+    runtime.simulate_memory_shortage(true)
+    expect publish("rig", "shut") == "refused full\n"
+    expect send("display", "subscribe valve cable 1 latest\n") == "ok\n"
+    expect send("archive", "subscribe valve cable latest\n") == "ok\n"
+    next_tick()
+    expect receive("display") == frame(sequence: 0, tick: 0, "open")
+      and receive("archive").is_empty()
+  })
+}
+
+test "a shutdown sends a kept message that was already promised" {
+  with_server(() => {
+    expect send("rig", "declare page 188 1000\n") == "ok\n"
+    kept = publish_frame("rig", sequence: 0, 188)
+    expect send("display", "subscribe page radio 20 latest\n") == "ok\n"
+
+    (time, stream) = tasks.all(shut_down, () => read_to_end("display"))
+    expect stream.bytes() == kept and stream.is_closed()
+    expect time <= 10s
+  })
+}
+
+test "once a shutdown has begun, `latest` makes no difference" {
+  with_server(() => {
+    expect send("rig", "declare valve 8 1000\n") == "ok\n"
+    expect publish("rig", "open") == "ok 0\n"
+    expect send("rig", "pub") == ""
+
+    // A deadline of 1 would be too tight for the kept message as well.
+    expect send("latecomer", "subscribe valve radio {each("1", "")} latest") == ""
+    (time, stream) = tasks.all(shut_down, () => {
+      wait(500ms)
+      write_bytes_until("latecomer", "\n", 5s, _ => false)
+    })
+
+    expect stream.bytes() == "ok\n" and stream.is_closed()
+    expect time <= 2600ms
+  })
+}

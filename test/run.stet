@@ -357,6 +357,38 @@ fn check_bursts_cost_no_paused_subscriber_its_connection(port: net.Port) {
   for camera in cameras { check_frames(camera.screens[0], camera.accepted_at, picture) }
 }
 
+// A kept message may arrive in the same read as the `ok`, so these connections can't use `ask`.
+fn open_all_with_kept(port: net.Port, command: Str, kept: [u8]) -> List<net.Conn> {
+  var connections = List<net.Conn>()
+  for _ in 0..1000 { connections.push(net.connect("127.0.0.1", port)) }
+  for connection in connections { connection.add("{command}\n") }
+
+  expected = concat(["ok\n", kept])
+  for connection in connections {
+    if read_bytes(connection, expected.size) != expected { panic("a kept message was damaged") }
+  }
+
+  connections
+}
+
+// The link is full of both kinds of subscriber, and the reserved ones are then sent a long burst.
+fn check_kept_message_on_the_fullest_link(port: net.Port) {
+  rig = open(port, "declare page 1024 1000 {253 * 1000 - 1}")
+  page = List.filled_by(1024, i => u8(i % 251))
+  kept = frame(0, publish(rig, page), page)
+  displays = open_all_with_kept(port, "subscribe page cable 1000 latest", kept)
+  _ = open_all_with_kept(port, "subscribe page cable latest", kept)
+
+  accepted_at = publish_burst(rig, 252, page)
+  if accepted_at.size != 252 { panic("a message that fitted was refused") }
+
+  var burst = List<u8>()
+  for at, tick in accepted_at { burst.extend(frame(1 + at, tick, page)) }
+  for display in displays {
+    if read_bytes(display, burst.size) != burst { panic("a frame was damaged") }
+  }
+}
+
 // Only a real socket can tell a clean end from a reset.
 fn check_shutdown_sends_everything(port: net.Port) {
   server = start_broker(port, memory: "1G", links: "--link radio=20")
@@ -445,6 +477,8 @@ fn main() {
   with_broker(port, memory: "64M", links: cables, () => {
     check_bursts_cost_no_paused_subscriber_its_connection(port)
   })
+
+  with_broker(port, memory: "2G", () => check_kept_message_on_the_fullest_link(port))
 
   check_shutdown_sends_everything(port)
   check_unread_bytes_dont_hold_up_a_shutdown(port)

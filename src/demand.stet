@@ -42,6 +42,15 @@ pub proof fn a_little_slack_costs_little(declaration: Declaration, deadline: Spa
     <= worst.burst * interval
 }
 
+// A kept message counts as just one more largest frame.
+pub proof fn kept_message_costs_one_frame(declaration: Declaration, deadline: Span) {
+  spec plain = worst_case(declaration, deadline)
+  spec with_kept = worst_case(declaration, deadline, has_kept: true)
+
+  claim with_kept.burst == plain.burst + (12 + declaration.largest) * parts_per_byte
+  claim with_kept.delay == plain.delay and with_kept.rate == plain.rate
+}
+
 // How much more a publisher can send by running `slack` ticks ahead. It isn't the rate times the
 // slack, which would multiply the rate's rounding.
 pub fn head_start(declaration: Declaration, slack: Lead) -> Int {
@@ -99,6 +108,15 @@ pub spec fn fits_within(demands: [Demand], capacity: Int, ticks: Int) -> Bool {
 pub spec fn is_feasible(demands: [Demand], capacity: Int) -> Bool {
   total_rate(demands) <= capacity * parts_per_byte
     and every horizon: Horizon { fits_within(demands, capacity, horizon.ticks) }
+}
+
+pub proof fn fits_alone(demand: Demand, capacity: Capacity) {
+  spec supply = capacity * parts_per_byte
+
+  claim is_feasible([demand], capacity)
+    == (demand.rate <= supply and demand.burst <= supply * demand.delay)
+
+  one_more([], demand, capacity)
 }
 
 pub fn fit(demands: [Demand], capacity: Capacity) -> Bool {

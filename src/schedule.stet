@@ -63,22 +63,28 @@ pub proof fn empty_link_refuses_only_the_impossible(
   schedule: Schedule,
   declaration: Declaration,
   deadline: Span,
+  has_kept: Bool,
 ) {
   spec frame_size = 12 + declaration.largest
-  spec wanted = demand.worst_case(declaration, deadline)
+  spec wanted = demand.worst_case(declaration, deadline, has_kept)
 
   require schedule.lanes.size == 0
 
-  // The burst is 1 + SLACK ÷ INTERVAL frames, so both sides are multiplied by the interval.
-  spec fits_deadline = frame_size * (declaration.interval + declaration.slack)
+  // The burst is 1 + SLACK ÷ INTERVAL frames, and a kept message is one more. So both sides are
+  // multiplied by the interval.
+  spec whole_frames = if has_kept { 2 } else { 1 }
+  spec fits_deadline = frame_size * (whole_frames * declaration.interval + declaration.slack)
     <= schedule.capacity * deadline * declaration.interval
   claim schedule.has_room_for(wanted)
     == (fits_deadline and frame_size <= schedule.capacity * declaration.interval)
 
+  demand.fits_alone(wanted, schedule.capacity)
+  prove schedule.has_room_for(wanted) == is_feasible([wanted], schedule.capacity)
   prove (wanted.rate <= schedule.capacity * parts_per_byte)
     == (frame_size <= schedule.capacity * declaration.interval)
-  prove demand.fits_within([wanted], schedule.capacity, Horizon { ticks: deadline }.ticks)
-    == fits_deadline
+  demand.a_little_slack_costs_little(declaration, deadline)
+  demand.kept_message_costs_one_frame(declaration, deadline)
+  prove (wanted.burst <= schedule.capacity * parts_per_byte * deadline) == fits_deadline
 }
 
 // While nothing is queued, each subscription counts as its worst case and no more.
@@ -148,7 +154,9 @@ pub fn Schedule.admit(
   }
 
   if not @admits(declaration, deadline, kept is not none) { return false }
-  @lanes.push(Lane.new(subscriber, topic, declaration, deadline, kept, @now))
+  lane = Lane.new(subscriber, topic, declaration, deadline, kept, @now)
+  proof new_lane_fits(self, lane, kept is not none)
+  @lanes.push(lane)
   true
 }
 

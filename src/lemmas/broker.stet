@@ -104,6 +104,7 @@ proof fn stays_policed(
   topics_before: Map<Text, Topic>,
   topics: Map<Text, Topic>,
 ) {
+  require after.now == before.now
   require after.has_queued(name, frame, before), is_policed(before, topics_before)
   require every other, was in topics_before { other == name or topics.get(other) == was }
   require topics_before.get(name) is some(was)

@@ -82,3 +82,14 @@ proof fn looser_is_easier(
 
   claim if schedule.has_room_for(harder) { schedule.has_room_for(easier) }
 }
+
+// A lane's worst case leaves out its kept message, which is only owed until it has left.
+proof fn new_lane_fits(schedule: Schedule, lane: Lane, has_kept: Bool) {
+  spec wanted = demand.worst_case(lane.declaration, lane.deadline, has_kept)
+
+  require is_feasible(worst_cases(schedule.lanes) + [wanted], schedule.capacity)
+
+  claim is_feasible(worst_cases(schedule.lanes) + [lane.worst_case()], schedule.capacity)
+
+  demand.kept_message_costs_one_frame(lane.declaration, lane.deadline)
+}

@@ -51,9 +51,9 @@ None.
 - A topic lasts while it has a publisher or a subscriber. Meanwhile it keeps its terms, slack
   included, its sequence numbers, its mark and its kept message, even if its publisher reconnects.
 - Each subscriber's copy of a message counts against the link, and so does its copy of a kept one.
-- A request that would be sent a kept message counts as one more largest frame due at its deadline,
-  however small that message is and however long until the next may come. So its offer stays good
-  when the kept message is replaced. Once that message has left, it counts like any other subscription.
+- A request to reserve that would be sent a kept message counts as one more largest frame, however
+  small that message is and however long until the next may come. So its offer stays good when the kept
+  message is replaced.
 - A reservation with `latest` is sent the kept message even while memory is short.
 - When a subscriber leaves, its queued messages are dropped and its room is free at once, apart from
   what the others still need for messages that had been waiting behind it.
@@ -81,7 +81,7 @@ None.
 - A client that vanishes without closing, as in a power cut, keeps its topic or its reservation until
   TCP gives up on it. If its connection is idle, that takes 100 to 200 seconds.
 - A connection whose first line looks like HTTP is closed with no reply. That includes an unreserved
-  subscription to a link named `HTTP/1.1`.
+  subscription to a link named `HTTP/1.1`, unless it ends with `latest`.
 - A shutdown closes a publisher that's between commands at once. One that's partway through a message
   gets `refused closing`, if it finishes before the broker exits.
 - While a shutdown waits for reserved subscribers, unreserved backlogs go on getting the spare room,

@@ -891,6 +891,19 @@ test "a deadline has to fit the kept message and a burst straight after it" {
   })
 }
 
+test "an offer that's made before the first message doesn't allow for a kept one" {
+  with_server(radio: 100, () => {
+    expect send("rig", "declare strain 488 10\n") == "ok\n"
+    expect send("display", "subscribe strain radio 4 latest\n") == "refused too_tight 5\n"
+    _ = publish_frame("rig", sequence: 0, 488)
+
+    // The next message may now come at any moment, and both can't leave in five ticks.
+    wait_for_tick(10)
+    expect send("display", "subscribe strain radio 5 latest\n") == "refused too_tight 10\n"
+    expect send("display", "subscribe strain radio 10 latest\n") == "ok\n"
+  })
+}
+
 test "subscribers that race a message each start from the last one before them, and miss none" {
   with_server(radio: 100, () => {
     expect send("rig", "declare valve 8 1 1\n") == "ok\n"

@@ -79,11 +79,8 @@ pub proof fn empty_link_refuses_only_the_impossible(
     == (fits_deadline and frame_size <= schedule.capacity * declaration.interval)
 
   demand.fits_alone(wanted, schedule.capacity)
-  prove schedule.has_room_for(wanted) == is_feasible([wanted], schedule.capacity)
   prove (wanted.rate <= schedule.capacity * parts_per_byte)
     == (frame_size <= schedule.capacity * declaration.interval)
-  demand.a_little_slack_costs_little(declaration, deadline)
-  demand.kept_message_costs_one_frame(declaration, deadline)
   prove (wanted.burst <= schedule.capacity * parts_per_byte * deadline) == fits_deadline
 }
 
@@ -167,6 +164,7 @@ pub fn Schedule.tightest_deadline(self, declaration: Declaration, has_kept: Bool
       == (result is some(tightest) and deadline >= tightest)
   }
 
+  // A looser deadline is never harder to meet, so each try settles all those on one side of it.
   var low: Span = 1, high: Span = max_span
   if not @admits(declaration, high, has_kept) {
     prove every deadline: Span {

@@ -61,3 +61,70 @@ These follow README.md or NOTES.md as they stand, but could hurt a user. Each wa
 - Odd commands, CRLF, payloads that look like commands or HTTP, and two minutes of silence or trickling.
 - SIGTERM and SIGINT with a paused reserved subscriber, a second SIGTERM, and a restart on the same port.
 - 1,000 stalled unreserved subscribers at 64M, and memory coming back after bursts of small messages.
+
+## 2027-01-09, second review, of 98865a5
+The code is as it was above, so those two bugs are still open. This review looked at what overrunning
+publishers do to *large* reserved traffic, at slow and vanished subscribers, and at long shutdowns. It
+found two more bugs, on the built program with four cores, the usual tick and no memory limit.
+
+Both need a hundred or more *flooders*, and neither shows in every run. Each flooder is a connection that
+sends `declare fN 8 100` and has no subscribers. It then writes `publish 1\nx\n` over and over, as fast as
+TCP takes it, and reads its replies, nearly all `refused too_soon`. Use a client that's fast enough to
+keep the broker busy. Mine was one `poll` loop in C, writing 64 KiB at a time.
+
+### Bugs
+**1. Overrunning publishers get a prompt reserved subscriber reset, and it loses accepted messages.**
+- *Input:* `--link cable=1000000`. `declare cam 65524 1 3` publishes 65,524 bytes every 10.5 ms, to a reader
+  on `subscribe cam cable 100` that does nothing but call `recv`. `declare dump 65536 100` publishes 65,536
+  bytes every 1.05 s, to 900 prompt readers on `subscribe dump cable 59`. Every subscription gets `ok`. Add
+  150 to 300 flooders, and run for 40 seconds.
+- *Right:* the camera's reader stays connected, and gets every message that was told `ok`. SPEC.md says that
+  a publisher exceeding its rate "can't make another's reserved traffic late", and so do rules 1 and 2 in
+  NOTES.md. NOTES.md only allows dropping a subscriber that leaves 256 KiB unread beyond what TCP holds, or
+  blocks a write. This one had read all that it was sent.
+- *Seen:* in five runs of nine, after 8 to 32 seconds, **the reader was reset, and lost its reservation and
+  11 to 52 accepted messages.** Each time it had been waiting in `recv` for over 50 ms, and nothing had come.
+  Nothing was logged, and the camera went on getting `ok`. Nothing was lost in two runs with no flooders,
+  or in four with the flooders aimed at a second broker on the same machine.
+
+**2. Overrunning publishers get a punctual publisher's messages held up for seconds, and then refused.**
+- *Input:* `--link cable=1000000`. `declare cam 65524 2 6`, with a reader on `subscribe cam cable 5`,
+  publishes 65,524 bytes every 20 ms for ten seconds, without waiting for replies. Add 500 flooders.
+- *Right:* all 501 messages get `ok` and arrive, as they do with the flooders aimed at a second broker. The
+  camera obeys its declaration, and rules 2 and 9 cover it. README.md excuses a broker that misses ticks,
+  but here the clock missed one at most.
+- *Seen:* in two runs of five, **173 and 221 of the 501 got `refused too_soon`,** and replies took up to
+  4.5 s. The other three lost one message at most. With 1,000 flooders, the worst of three runs had 432
+  refused, and a reply that took 8.6 s. The camera of bug 1 had 11 to 392 of its 3,810 messages refused, in
+  six of those nine runs, and 85 in a run with just 100 flooders. An 8-byte sensor lost about 1% beside
+  1,000 flooders. A frame's tick is the one in which it was at last accepted, so a reading that has waited
+  for seconds looks fresh and on time.
+
+### For the owner to decide
+These follow README.md or NOTES.md as they stand, but could hurt a user. Each was seen.
+- **A reserved subscriber has to read as fast as its link, and not just its topic.** With bug 1's input and
+  no flooders, a reader that took up to 40 MB a second, six times its topic's rate, was reset within a
+  second and lost 36 accepted messages. Its backlog from behind `dump` came at the link's full speed.
+- **Frozen reserved subscribers stop everyone's messages for a minute.** At 64M, 150 topics of 4,084 bytes
+  every 20 ms each had one reserved subscriber that didn't read. From 3 s to 62 s, an 8-byte sensor on
+  another link got `refused full` for every message.
+- **Reservations are accepted that the broker has no time to serve.** With one 8-byte message every 10 ms,
+  the clock ran at 93% of its pace with 1,000 reserved subscribers, 58% with 2,000 on two links, and 27%
+  with 4,000 on four. Every deadline stretches to match, and nobody is told.
+- **A reserved subscriber that vanishes on a busy topic keeps its room for a quarter of an hour.** On a
+  full link, its replacement was refused for 940 s. NOTES.md only gives a time for an idle connection.
+- **Unreserved subscribers can take every connection.** At 64M, with 1,637 of them on two links, a new
+  reservation and a new publisher both got `refused full`.
+- **A slow unreserved subscriber is reset, where README.md leads one to expect gaps.** On a wide link, one
+  that read steadily at half its topic's 1 MB a second lasted 1.3 s.
+
+### Tried, with nothing wrong
+- A shutdown that had to tick for 164 s, one beside 500 flooders, and 20 with a reserved subscriber that
+  paused for 10 or 50 s while owed 60 to 540 KB. Every byte arrived, and each stream ended cleanly.
+- Memory with no slack: hundreds of long queues of empty messages, and of paused subscribers' outputs, all
+  growing at once. At 64M it reached 60 MiB, well past the 70% that it aims for, but the broker stayed up.
+- Names such as `/rig/strain`, `latest` and `5`, CRLF commands and payloads sent a byte at a time,
+  half-closed connections, odd options, and ticks of 1 to 10 ms. At 1 ms an idle broker missed 1% of them.
+- The longest burst written before any reply was read, and 300,000 messages with no reply ever read.
+- 20,000 rounds of a topic and two `latest` subscribers ending in resets, which leaked no memory.
+- An idle publisher that vanished, whose topic was free after 193 s.

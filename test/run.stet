@@ -1,65 +1,11 @@
 // Checks the built broker on real sockets and a real clock, at its largest sizes. This runs in an
 // empty folder, with the program's path in PROGRAM and a free port in PORT.
-import exec
 import net
 import settings
 import tasks
-
-const header_size = 12
-const largest = 65_536
-
-fn read_bytes(connection: net.Conn, size: Size) -> List<u8> {
-  var bytes = List<u8>()
-  while bytes.size < size {
-    bytes.extend(tasks.limit_waits(30s, () => connection.next()) else panic("the broker hung up"))
-  }
-
-  bytes
-}
-
-fn ask(connection: net.Conn, request: [u8]) -> Text {
-  connection.add(request)
-  var reply = List<u8>()
-  while not reply.ends_with("\n") { reply.extend(read_bytes(connection, 1)) }
-  reply.utf8_lossy().trim()
-}
-
-fn open(port: net.Port, command: Str) -> net.Conn {
-  connection = net.connect("127.0.0.1", port)
-  reply = ask(connection, "{command}\n")
-  if reply != "ok" { panic("`{command}` got `{reply}`") }
-  connection
-}
-
-fn wait_for_next_tick(connection: net.Conn) {
-  before = ask(connection, "clock\n")
-  while ask(connection, "clock\n") == before {}
-}
-
-fn try_publish(connection: net.Conn, payload: [u8]) -> Text {
-  ask(connection, concat(["publish {payload.size}\n", payload, "\n"]))
-}
-
-fn tick_of(reply: Str) -> Int {
-  reply.strip_prefix("ok ")?.to_int() else panic("a message got `{reply}`")
-}
-
-// Returns the tick in which the message was accepted.
-fn publish(connection: net.Conn, payload: [u8]) -> Int { tick_of(try_publish(connection, payload)) }
-
-fn frame(sequence: Int, tick: Int, payload: [u8]) -> List<u8> {
-  concat([u32(payload.size).be_bytes(), u32(sequence).be_bytes(), u32(tick).be_bytes(), payload])
-}
-
-fn check_frames(connection: net.Conn, ticks: [Int], payload: [u8]) {
-  var expected = List<u8>()
-  for sequence, tick in ticks { expected.extend(frame(sequence, tick, payload)) }
-
-  if read_bytes(connection, expected.size) != expected { panic("a frame was damaged") }
-}
-
-fn check_first_frame(connection: net.Conn, tick: Int, payload: [u8]) {
-  check_frames(connection, [tick], payload)
+import ./client {
+  header_size, largest, ask, check_first_frame, check_frames, frame, open, publish, read_bytes,
+  start_broker, stop_broker, tick_of, try_publish, wait_for_next_tick, with_broker,
 }
 
 fn check_fullest_link(port: net.Port) {
@@ -420,34 +366,6 @@ fn check_unread_bytes_dont_hold_up_a_shutdown(port: net.Port) {
 
   stop_broker(server, 3s)
   check_some_frames(read_bytes(archive, header_size + largest), accepted_at, page)
-}
-
-fn start_broker(port: net.Port, memory: Str, links: Str) -> exec.Child {
-  program = Env.get("PROGRAM") else panic("PROGRAM isn't set")
-  arguments: List<Text> = "--listen 127.0.0.1:{port} {links}".words().map(word => copy word)
-  :started(server) = exec.start(exec.any_program(program, arguments), exec.Start {
-    output: :pipe,
-    error: :inherit,
-    env: [exec.Variable { name: "STET_MEMORY", value: memory }],
-  }) else panic("the broker didn't start")
-
-  if Exec.stream(server, :output)?.next() is none { panic("the broker didn't start") }
-  server
-}
-
-fn stop_broker(server: exec.Child, limit: Duration) {
-  if exec.stop(server, :term, limit) is not :exited(0) { panic("the broker didn't stop cleanly") }
-}
-
-fn with_broker<E>(
-  port: net.Port,
-  memory: Str,
-  links: Str = "--link radio=100 --link cable=1000000",
-  run_checks: fn() fails E,
-) {
-  server = start_broker(port, memory, links)
-  run_checks()
-  stop_broker(server, 10s)
 }
 
 fn main() {

@@ -28,6 +28,7 @@ const output_added = tasks.Notify.new()
 pub shared port Hub = Broker {
   current_tick,
   has_slack,
+  count_waiting,
   tick,
   declare,
   memory_to_publish,
@@ -55,6 +56,7 @@ type Subscription {
   is_reserved: Bool,
   output: Output = Output {},
   being_written: Size = 0,  // how many bytes its task has taken from the output, and still holds
+  waited: Duration = 0s,    // how long the broker has waited for it to finish a write
 }
 
 type Subscriptions = Map<SubscriberId, Subscription>
@@ -573,10 +575,24 @@ pub fn Broker.take_output(edit self, id: SubscriberId) -> Output {
 }
 
 pub fn Broker.finish_write(edit self, id: SubscriberId) {
-  claim @subscriptions[id] == Subscription { ..(old @subscriptions)[id], being_written: 0 }
+  claim @subscriptions[id]
+    == Subscription { ..(old @subscriptions)[id], being_written: 0, waited: 0s }
 
   edit subscription = @subscriptions.get(id) else panic("a subscription lasts as long as its task")
   subscription.being_written = 0
+  subscription.waited = 0s
+}
+
+// Counts `time` against each subscriber that has bytes to be written.
+pub fn Broker.count_waiting(edit self, time: Duration) {
+  claim every id, was in old @subscriptions {
+    @subscriptions[id].waited
+      == if was.unwritten_size() > 0 { was.waited + time } else { was.waited }
+  }
+
+  for _, edit subscription in @subscriptions {
+    if subscription.unwritten_size() > 0 { subscription.waited += time }
+  }
 }
 
 // For a shutdown: ends the stream of each subscriber that has nothing left to be sent. No message

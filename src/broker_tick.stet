@@ -142,12 +142,19 @@ spec fn Subscription.has_had_tick(
     and @link == before.link
     and @is_reserved == before.is_reserved
     and @being_written == before.being_written
+    and @waited == before.waited
     and if @output.state == before.output.state {
       unread.is_prefix_of(@output.bytes)
         and link.has_sent(id, @output.bytes[unread.size..], link_before)
+        and (@output.bytes.size == unread.size or not before.has_stopped_reading())
     } else {
-      @is_cut_off() and unread.size > 262_144
+      @is_cut_off() and before.has_stopped_reading()
     }
+}
+
+// It's far behind, and not just because the broker has been too busy to write to it.
+spec fn Subscription.has_stopped_reading(self) -> Bool {
+  @output.bytes.size > 262_144 and @waited >= 100ms
 }
 
 // Adds each delivery to its subscriber's output, and returns the subscribers that it cut off
@@ -214,6 +221,7 @@ spec fn Subscription.was_handed(self, bytes: [u8], before: Subscription) -> Bool
     and @link == before.link
     and @is_reserved == before.is_reserved
     and @being_written == before.being_written
+    and @waited == before.waited
     and if before.is_overrun_by(bytes) {
       @is_cut_off() and @output.bytes.size == 0
     } else {

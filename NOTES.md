@@ -38,8 +38,8 @@ None.
   or passed on as unreserved traffic.
 - There's no sign-in. Anyone who can reach the port may publish or reserve, so the broker belongs on
   the rig's own network.
-- A subscriber that paused may catch up in a burst, of up to 256 KiB plus what TCP holds. On the wire,
-  that can exceed the link's capacity. The promise is about what ticks send.
+- A subscriber that paused, or that the broker was too busy to write to, catches up in one burst. On the
+  wire, that can exceed the link's capacity. The promise is about what ticks send.
 - Ticks that the machine misses aren't made up, so under load a deadline stretches in real time. A
   tick that's only a little late is followed by one that's on time.
 - A topic has a mark, which starts at 0. A message is too soon before the mark minus the topic's slack,
@@ -60,8 +60,9 @@ None.
 - Of two messages that are due in the same tick, the older subscription's goes first.
 - Unreserved subscribers take turns at a tick's spare room. One misses any message that would put it
   more than 256 KiB behind, and sees a gap in its sequence numbers.
-- A subscriber that leaves more than 256 KiB unread beyond what TCP holds, or blocks a write for a
-  minute, is disconnected and loses its reservation.
+- A subscriber is disconnected, and loses its reservation, if it blocks a write for a minute. So is one
+  that has more than 256 KiB waiting behind a write, once the broker has waited 100 ms for that write.
+  Time in which the broker is busy counts a fiftieth, so one that's never idle waits five seconds.
 - A message gets `refused full` if its reserved subscribers' copies, and those still to be made of
   every queued reserved message, could take the broker past 70% of its memory limit. That uses up none
   of its publisher's allowance. Once the broker is past 70%, even a message with no reserved

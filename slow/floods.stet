@@ -38,16 +38,22 @@ fn Flood.run(self, run: Run, delay: Duration = 0s) {
         () => {
           while Net.write(flooders[at], commands) is :sent {}
         },
-        () => discard_input(flooders[at]),
+        () => if not discard_input(flooders[at]) { panic("a flooder lost its connection") },
       ),
     )
   })
 }
 
-fn discard_input(connection: net.Conn) {
+// Reads until its time is up, and returns false if the connection ends first.
+fn discard_input(connection: net.Conn) -> Bool {
   var bytes = List<u8>()
-  while Net.read(connection, edit bytes, largest) is :ok(_) { bytes.clear() }
-  if Net.peek(connection) is :broken { panic("a flooder lost its connection") }
+  loop {
+    match Net.read(connection, edit bytes, largest) {
+      :ok(_) => bytes.clear()
+      :timed_out | :canceled => return true
+      else => return false
+    }
+  }
 }
 
 // It doesn't wait for its replies.
@@ -184,6 +190,24 @@ fn interrupt(server: exec.Child, start: MonotonicTime, end: MonotonicTime) {
   }
 }
 
+// It's dropped even though the broker is never idle, or else it would hold ever more memory.
+fn check_stalled_reader_goes(port: net.Port) {
+  camera = Camera { topic: "cam", terms: "1 3", count: 700, period: 10500us, deadline: 100 }
+  run = Run.new(port, 8s)
+  cores.each(3, core => match core {
+    0 => _ = camera.run(run)
+    1 => {
+      sleep_until(run.start - 1s)
+      stalled = open(port, "subscribe cam cable 100")
+      sleep_until(run.start + 7s)
+
+      // The reset comes once the write that it blocked has finished.
+      if tasks.limit_waits(1s, () => discard_input(stalled)) { panic("a stalled reader stayed") }
+    }
+    else => Flood { count: 2, command: "clock\n" }.run(run)
+  })
+}
+
 fn main() {
   port = settings.port("PORT") else panic("PORT isn't set")
   for _ in 0..3 {
@@ -194,4 +218,5 @@ fn main() {
   }
 
   with_broker(port, memory: "16G", () => check_prompt_readers_stay(port))
+  with_broker(port, memory: "16G", () => check_stalled_reader_goes(port))
 }

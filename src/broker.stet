@@ -20,8 +20,10 @@ import ./unreserved { backlog }
 const max_lanes_per_link = 1000
 const max_feeds_per_link = 1000
 
-// A subscriber that leaves more than this unread, beyond what TCP holds, is cut off.
+// A subscriber that leaves more than this unread, beyond what TCP holds, is cut off, once the
+// broker has waited `max_wait` for it.
 const max_unwritten = 256 << 10
+const max_wait = 100ms
 
 const output_added = tasks.Notify.new()
 
@@ -298,7 +300,7 @@ fn Broker.memory_for_bursts(self, lanes: [Lane], topic: Str, frame_size: Size) -
 }
 
 // At least as much for any message, with no search. This covers each subscriber's fullest backlog
-// or burst, its fullest output, and the output before, which it may still be writing.
+// or burst, and two outputs, unless they've grown while the broker was too busy to write them.
 pub fn Broker.memory_to_publish_anything(self) -> Int { @subscriptions.size * (3 << 20) }
 
 fn count_unreserved(links: Map<Text, Link>, subscriptions: Subscriptions) -> Int {

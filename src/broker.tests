@@ -316,6 +316,7 @@ test "a subscriber may be 256 KiB behind when more is sent to it, and not a byte
 
   excess = each(0, 1)
   for size in [65_536, 65_536, 65_536, 65_536 + excess, 100] {
+    broker.count_waiting(100ms)
     broker.publish_and_tick("video", size)
     expect broker.take_output(prompt).bytes.size == size
   }
@@ -330,6 +331,30 @@ test "a subscriber may be 256 KiB behind when more is sent to it, and not a byte
     expect output == Output { state: :cut_off }
     expect broker.take_output(slow) == Output { state: :cut_off }
   }
+}
+
+test "however far behind a subscriber is, it stays until one write has been waited for for 100 ms" {
+  var broker = Broker.new([LinkSetting { name: "cable", capacity: 1_000_000 }])
+  _ = broker.declare("video", Declaration { largest: 65_536, interval: 1 })
+  desk = broker.subscribe("video", "cable", each(1, none))
+
+  broker.count_waiting(1m)  // There's nothing to write yet.
+  for _ in 0..3 {
+    for _ in 0..99 {
+      broker.publish_and_tick("video", 65_536)
+      broker.count_waiting(1ms)
+    }
+
+    expect broker.take_output(desk).bytes.size == 99 * 65_536
+    broker.finish_write(desk)
+  }
+
+  for _ in 0..101 {
+    broker.publish_and_tick("video", 65_536)
+    broker.count_waiting(1ms)
+  }
+
+  expect broker.take_output(desk) == Output { state: :cut_off }
 }
 
 test "a message needs memory for each reserved copy, and for those outputs to double" {

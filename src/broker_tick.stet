@@ -175,12 +175,12 @@ fn hand_over(deliveries: [Delivery], edit subscriptions: Subscriptions) -> List<
     proof next_delivery(deliveries, at)
     if delivery.bytes.is_empty() { continue }
     id = delivery.subscriber
-    edit output = subscriptions[id].output
-    if output.bytes.size > max_unwritten {
-      output = Output { state: :cut_off }
+    edit subscription = subscriptions[id]
+    if subscription.output.bytes.size > max_unwritten and subscription.waited >= max_wait {
+      subscription.output = Output { state: :cut_off }
       cut_off.push(id)
     } else {
-      output.bytes.extend(delivery.bytes)
+      subscription.output.bytes.extend(delivery.bytes)
     }
 
     output_ready(id).wake_all()
@@ -213,7 +213,7 @@ spec fn is_handed_over(
 }
 
 spec fn Subscription.is_overrun_by(self, bytes: [u8]) -> Bool {
-  bytes.size > 0 and @output.bytes.size > max_unwritten
+  bytes.size > 0 and @has_stopped_reading()
 }
 
 spec fn Subscription.was_handed(self, bytes: [u8], before: Subscription) -> Bool {

@@ -11,8 +11,9 @@ pub fn unreserved_allowance(topic: Str, size: PayloadSize) -> Size? {
   limit = read_size(:memory_limit) else Size.largest()
   used = read_size(:memory) else 0
 
-  // The search is only worth its time if the answer could matter.
-  var needed = Hub.memory_to_publish_anything()
+  // The search is only worth its time if the answer could matter. An output that the quick estimate
+  // doesn't cover is in use already, and can only double.
+  var needed = Hub.memory_to_publish_anything() + used
   if divide(limit, used, needed) != divide(limit, used: 0, needed: 0) {
     needed = Hub.memory_to_publish(topic, size)
   }

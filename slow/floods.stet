@@ -131,6 +131,19 @@ fn read_frames(reader: net.Conn, payload: [u8], end: MonotonicTime) -> List<Int>
   }
 }
 
+// A few may be refused, where the machine made the broker miss ticks.
+fn check_prompt(replies: [Reply]) {
+  refused = replies.count(reply => not reply.is_ok())
+  if refused * 50 > replies.size { panic("{refused} of {replies.size} messages were refused") }
+  if replies.any(reply => reply.delay >= 500ms) { panic("a reply took half a second") }
+}
+
+fn check_punctual_camera_is_served(port: net.Port, flood: Flood) {
+  camera = Camera { topic: "cam", terms: "2 6", count: 500, period: 20ms, deadline: 5 }
+  run = Run.new(port, 10s)
+  cores.each(2, core => if core == 0 { check_prompt(camera.run(run)) } else { flood.run(run) })
+}
+
 // The dump takes the whole link for over half a second, so the camera's frames come in bursts.
 fn check_prompt_readers_stay(port: net.Port) {
   camera = Camera { topic: "cam", terms: "1 3", count: 3809, period: 10500us, deadline: 100 }
@@ -146,7 +159,7 @@ fn check_prompt_readers_stay(port: net.Port) {
 
   run = Run.new(port, 40s)
   cores.each(3, core => match core {
-    0 => _ = camera.run(run)
+    0 => check_prompt(camera.run(run))
     1 => _ = dump.run(run)
     else => Flood { count: 250 }.run(run)
   })
@@ -210,6 +223,17 @@ fn check_stalled_reader_goes(port: net.Port) {
 
 fn main() {
   port = settings.port("PORT") else panic("PORT isn't set")
+  large = "publish {largest}\n{"x".repeat(largest)}\n"
+  for flood in [
+    Flood { count: 500 },
+    Flood { count: 1000 },
+    Flood { count: 1000, terms: "8 1" },
+    Flood { count: 1000, terms: "8 1", command: large },
+    Flood { count: 1000, terms: "{largest} 100", command: large },
+  ] {
+    with_broker(port, memory: "16G", () => check_punctual_camera_is_served(port, flood))
+  }
+
   for _ in 0..3 {
     check_backlog_arrives(port, Flood { count: 250 })
 

@@ -971,3 +971,27 @@ test "once a shutdown has begun, `latest` makes no difference" {
     expect time <= 2600ms
   })
 }
+
+// Writes `count` messages in one go, and returns their replies and how long those took.
+fn flood(connection: Str, count: Size, payload: Str) -> (Text, Duration) {
+  since = checkpoint()
+  messages = "publish {payload.size}\n{payload}\n".repeat(count)
+  replies = write_bytes_until(connection, messages, 30s, reply => reply.body.count("\n") == count)
+  (replies.body, Duration.from_ms(checkpoint().at - since.at))
+}
+
+test "a few refusals cost no wait, and many each get their reply, and cost no later message" {
+  with_server(radio: 100, () => {
+    expect send("rig", "declare strain 8 1000\n") == "ok\n"
+    expect send("desk", "subscribe strain radio 1\n") == "ok\n"
+    expect send("rig", "publish 1\na\npublish 1\nb\npublish 1\nc\n")
+      == "ok 0\n" + "refused too_soon 1000\n".repeat(2)
+    expect flood("rig", 50, "x").0 == "refused too_soon 1000\n".repeat(50)
+
+    wait(990s)
+    wait_for_tick(1000)
+    expect publish("rig", "d") == "ok 1000\n"
+    next_tick()
+    expect receive("desk") == frame(sequence: 0, tick: 0, "a") + frame(sequence: 1, tick: 1000, "d")
+  })
+}

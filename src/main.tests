@@ -995,3 +995,22 @@ test "a few refusals cost no wait, and many each get their reply, and cost no la
     expect receive("desk") == frame(sequence: 0, tick: 0, "a") + frame(sequence: 1, tick: 1000, "d")
   })
 }
+
+// Work takes no time in a scene, so this measures how much of it refused publishers can cause.
+test "publishers that keep being refused share 16,000 replies a second, whatever the reason" {
+  with_server(tick: 1m, () => {
+    count: Size = each(1, 12)
+    (payload, reason) = each(("x", "too_soon 1000"), ("xx", "too_large"), ("x", "full"))
+    for i in 0..count {
+      expect send("rig-{i}", "declare f{i} 1 1000\npublish 0\n\n") == "ok\nok 0\n"
+    }
+
+    runtime.simulate_memory_shortage(reason == "full")
+    share = 4800 / count
+    floods = simulate(only: [], () => tasks.map_index(count, i => flood("rig-{i}", share, payload)))
+    expect floods.all(((replies, _)) => replies == "refused {reason}\n".repeat(share))
+
+    // Each has 32 refusals to spare, and a reply is seen 100 ms after it was made.
+    expect floods.any(((_, time)) => time >= 100ms + 1s * (4800 - 32 * count) / 16_000 - 10ms)
+  })
+}

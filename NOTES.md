@@ -29,6 +29,9 @@ None.
     next is the very next one that the topic accepts. If I'm accepted in tick S, the kept message has
     left by S + DEADLINE. Once a shutdown has begun, `latest` makes no difference.
 13. If I don't ask for `latest`, I get nothing that was accepted before I subscribed.
+14. If I obey my declaration, or read all that I'm sent as it comes, publishers that overrun theirs cost
+    me no message and no connection. The limit of this rule is that one that overruns can make about
+    twice the work that its declaration allows, and the broker needs time for that.
 
 ## Other rules
 - The operator states a link's capacity, when the broker starts. A subscriber only names a link.
@@ -36,6 +39,11 @@ None.
   and TCP's own headers don't, so state a capacity that leaves room for both.
 - A message that breaks its declaration is refused, and its publisher is told why. It isn't delayed,
   or passed on as unreserved traffic.
+- A publisher may be refused, for any reason, as often as its declaration would let it be accepted, and
+  a turn's worth more. That's 32 refusals, or 256 KiB of refused payloads if that's fewer. After that, it
+  waits for a turn before its next command is read. All publishers share the turns, which are 2 ms apart.
+  But unless its message was too large, a publisher waits no longer than half the time in which it could
+  publish a turn's worth, so one that was held up can catch up.
 - There's no sign-in. Anyone who can reach the port may publish or reserve, so the broker belongs on
   the rig's own network.
 - A subscriber that paused, or that the broker was too busy to write to, catches up in one burst. On the

@@ -10,6 +10,7 @@ import ./link { LinkSetting }
 import ./shutdown
 import ./talk
 import ./ticker
+import ./turns { Line, Turns }
 
 // A telemetry broker that accepts a subscription only if it can meet its deadline.
 data Options is cli.Cli {
@@ -23,7 +24,7 @@ data Options is cli.Cli {
 // The exit code is 2 for a bad option, and 1 for any other failure.
 fn main() {
   Options { listen: address, link: links, tick } = cli.read<Options>("lanes")
-  with Hub = Broker.new(links) {
+  with Hub = Broker.new(links), Turns = Line.new() {
     has_listened = shutdown.limit(
       () => listener.serve(
         address.host,

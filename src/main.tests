@@ -1014,3 +1014,20 @@ test "publishers that keep being refused share 16,000 replies a second, whatever
     expect floods.any(((_, time)) => time >= 100ms + 1s * (4800 - 32 * count) / 16_000 - 10ms)
   })
 }
+
+test "a publisher that's waiting for its turn holds up neither the others nor a shutdown" {
+  with_server(tick: 10ms, () => {
+    expect send("rig", "declare strain 8 1000\n") == "ok\n"
+    for i in 0..50 {
+      expect send("flooder-{i}", "declare f{i} 0 1000\n") == "ok\n"
+    }
+
+    messages = "publish 1\nx\n".repeat(400)
+    _ = tasks.map_index(50, i => write_bytes_until("flooder-{i}", messages, 100ms, _ => false))
+
+    // A turn would take 100 ms, and it takes 150 ms to see any reply.
+    (replies, time) = flood("rig", 30, "x")
+    expect replies.starts_with("ok ") and replies.count("too_soon") == 29 and time < 200ms
+    expect shut_down() <= 2600ms
+  })
+}

@@ -6,6 +6,7 @@ import ./broker { Hub, Refusal }
 import ./memory
 import ./protocol
 import ./terms { Declaration, Name, Payload, PayloadSize, SubscriberId }
+import ./turns { Refusals, Turns }
 
 pub const options: listener.Options = listener.Options {
   files_per_connection: 0,
@@ -19,7 +20,7 @@ pub const options: listener.Options = listener.Options {
 const max_piece_size = 64 << 10
 
 // However its connection ends, a publisher gives up its topic.
-unique type Publisher { topic: Name } cleanup Hub.remove_publisher(topic)
+unique type Publisher { topic: Name, refusals: Refusals } cleanup Hub.remove_publisher(topic)
 
 unique type Subscriber { id: SubscriberId } cleanup Hub.unsubscribe(id)
 
@@ -38,13 +39,11 @@ pub fn handle_connection(edit connection: Connection, tick_length: Duration) {
         publisher = declare(edit connection, topic, declaration)
       }
       :publish(size) => {
-        topic = publisher?.topic else return connection.send("bad\n")
-        if connection.buffered_size() < size and memory.is_short_amid_bursts(topic, size) {
-          skip_payload(edit connection, size)
-          connection.send("refused full\n")
-        } else {
-          payload = read_payload(edit connection, size)
-          connection.send(publish(topic, payload))
+        edit sender = publisher else return connection.send("bad\n")
+        reply = receive_message(edit connection, sender.topic, size)
+        connection.send(reply)
+        if not reply.starts_with("ok") and sender.refusals.add(size, Hub.current_tick()) {
+          wait_for_turn(edit connection, sender.refusals.longest_wait(size, tick_length))
         }
       }
       :subscribe(topic, link, deadline, start) => {
@@ -69,7 +68,7 @@ pub fn handle_connection(edit connection: Connection, tick_length: Duration) {
 fn declare(edit connection: Connection, topic: Name, declaration: Declaration) -> Publisher? {
   match Hub.declare(topic, declaration) {
     :declared => {
-      publisher = Publisher { topic }
+      publisher = Publisher { topic, refusals: Refusals.new(declaration) }
 
       // Its interval may be long. TCP keepalive drops a dead one.
       connection.idle_timeout = forever
@@ -85,6 +84,24 @@ fn declare(edit connection: Connection, topic: Name, declaration: Declaration) -
   }
 
   none
+}
+
+// Its next commands stay unread meanwhile, so TCP holds it back.
+fn wait_for_turn(edit connection: Connection, longest_wait: Duration) {
+  connection.flush()
+  connection.mark_idle()
+  time = Turns.join(Clock.monotonic(), longest_wait)
+  if tasks.sleep(time) is not :woke { fail listener.EndReason.draining }
+}
+
+// Reads a message's payload, and returns the reply.
+fn receive_message(edit connection: Connection, topic: Str, size: PayloadSize) -> Text {
+  if connection.buffered_size() < size and memory.is_short_amid_bursts(topic, size) {
+    skip_payload(edit connection, size)
+    return "refused full\n"
+  }
+
+  publish(topic, read_payload(edit connection, size))
 }
 
 // The line ending after a payload catches most wrong sizes, which then fail with :too_long.

@@ -1,0 +1,50 @@
+// Checks that under a small memory limit, other clients don't harm a reservation on the built
+// broker.
+import net
+import settings
+import tasks
+import ./client { largest, ask, check_frames, open, publish, tick_of, try_publish, with_broker }
+
+fn check_log_reply(reply: Str) {
+  if reply != "refused full" { _ = tick_of(reply) }
+}
+
+fn check_still_open(connection: net.Conn) {
+  if Net.peek(connection) is :broken { panic("a subscriber lost its connection") }
+}
+
+// Only one message is ever half-sent, but no logger is quiet for more than a second.
+fn check_steady_logs_refuse_no_sensor(port: net.Port) {
+  rig = open(port, "declare strain 8 5")
+  desk = open(port, "subscribe strain radio 1")
+  var loggers = List<net.Conn>(), archives = List<net.Conn>()
+  for number in 0..500 {
+    loggers.push(open(port, "declare log{number} {largest} 50"))
+    archives.push(open(port, "subscribe log{number} radio"))
+  }
+
+  page = List.filled(largest, u8('x'))
+  var accepted_at = List<Int>()
+  for tenth in 0..100 {
+    end = Clock.monotonic() + 100ms
+    accepted_at.push(publish(rig, "x"))
+    for logger in loggers[tenth % 10 * 50..][..50] { check_log_reply(try_publish(logger, page)) }
+
+    if tasks.sleep(end - Clock.monotonic()) is not :woke { return }
+    wait_until_tick(rig, accepted_at[tenth] + 5)
+  }
+
+  check_frames(desk, accepted_at, "x")
+  for archive in archives { check_still_open(archive) }
+}
+
+// On a busy machine the broker misses ticks, so the time alone doesn't keep a publisher to its
+// pace.
+fn wait_until_tick(connection: net.Conn, tick: Int) {
+  while tick_of(ask(connection, "clock\n").cut_last(' ').0) < tick {}
+}
+
+fn main() {
+  port = settings.port("PORT") else panic("PORT isn't set")
+  with_broker(port, memory: "64M", () => check_steady_logs_refuse_no_sensor(port))
+}

@@ -38,6 +38,30 @@ fn check_steady_logs_refuse_no_sensor(port: net.Port) {
   for archive in archives { check_still_open(archive) }
 }
 
+// The video needs nearly all of the memory that reservations may have.
+fn check_logs_leave_room(port: net.Port, size: Size, logger_count: Size, archive_link: Str?) {
+  camera = open(port, "declare video {largest} 1000")
+  var screens = List<net.Conn>()
+  for _ in 0..300 { screens.push(open(port, "subscribe video cable 1000")) }
+
+  var loggers = List<net.Conn>(), archives = List<net.Conn>()
+  for number in 0..logger_count {
+    loggers.push(open(port, "declare log{number} {size} 1 2"))
+    if archive_link is some(link) { archives.push(open(port, "subscribe log{number} {link}")) }
+  }
+
+  page = List.filled(size, u8('x'))
+  for _ in 0..3 {
+    for logger in loggers { _ = publish(logger, page) }
+  }
+
+  _ = tasks.sleep(30ms)  // The broker goes by a sample of its memory.
+  picture = List.filled(largest, u8('x'))
+  accepted_at = [publish(camera, picture)]
+  for screen in screens { check_frames(screen, accepted_at, picture) }
+  for archive in archives { check_still_open(archive) }
+}
+
 // On a busy machine the broker misses ticks, so the time alone doesn't keep a publisher to its
 // pace.
 fn wait_until_tick(connection: net.Conn, tick: Int) {
@@ -47,4 +71,10 @@ fn wait_until_tick(connection: net.Conn, tick: Int) {
 fn main() {
   port = settings.port("PORT") else panic("PORT isn't set")
   with_broker(port, memory: "64M", () => check_steady_logs_refuse_no_sensor(port))
+  for size in [5000, 20_000, largest] {
+    with_broker(port, memory: "64M", () => check_logs_leave_room(port, size, 900, none))
+    for link in ["radio", "cable"] {
+      with_broker(port, memory: "64M", () => check_logs_leave_room(port, size, 500, link))
+    }
+  }
 }

@@ -35,6 +35,7 @@ pub shared port Hub = Broker {
   declare,
   memory_to_publish,
   memory_to_publish_anything,
+  memory_for_largest_messages,
   publish,
   remove_publisher,
   reserve,
@@ -302,6 +303,16 @@ fn Broker.memory_for_bursts(self, lanes: [Lane], topic: Str, frame_size: Size) -
 // At least as much for any message, with no search. This covers each subscriber's fullest backlog
 // or burst, and two outputs, unless they've grown while the broker was too busy to write them.
 pub fn Broker.memory_to_publish_anything(self) -> Int { @subscriptions.size * (3 << 20) }
+
+// What the copies would take, if every reservation were sent one largest message at once.
+pub fn Broker.memory_for_largest_messages(self) -> Size {
+  var total = 0
+  for _, link in @links {
+    for lane in link.reserved.lanes { add(edit total, lane.declaration.largest_frame()) }
+  }
+
+  Size.of(total) else panic("the lanes are all in memory")
+}
 
 fn count_unreserved(links: Map<Text, Link>, subscriptions: Subscriptions) -> Int {
   claim result == total_backlog(links) + unreserved_output(subscriptions)

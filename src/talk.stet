@@ -19,6 +19,10 @@ pub const options: listener.Options = listener.Options {
 // write, such as a whole burst.
 const max_piece_size = 64 << 10
 
+// A connection's buffer grows to fit its largest read, and stays that size until a second of
+// silence.
+const max_read_size = 4096
+
 // However its connection ends, a publisher gives up its topic.
 unique type Publisher { topic: Name, refusals: Refusals } cleanup Hub.remove_publisher(topic)
 
@@ -106,7 +110,17 @@ fn receive_message(edit connection: Connection, topic: Str, size: PayloadSize) -
 
 // The line ending after a payload catches most wrong sizes, which then fail with :too_long.
 fn read_payload(edit connection: Connection, size: PayloadSize) -> Payload {
-  payload = connection.read_exact(size)
+  var payload = List<u8>()
+  payload.reserve(size)
+  while payload.size < size {
+    payload.extend(connection.read_some(min(size - payload.size, max_read_size)))
+
+    // For speed, what else has arrived bypasses the buffer. The next read reports any failure.
+    if payload.size < size and connection.buffered_size() == 0 {
+      _ = Net.read_some(connection.socket, edit payload, size - payload.size)
+    }
+  }
+
   _ = connection.read_line(0)
   payload
 }
@@ -114,7 +128,7 @@ fn read_payload(edit connection: Connection, size: PayloadSize) -> Payload {
 // This holds next to nothing, however slowly the payload arrives.
 fn skip_payload(edit connection: Connection, size: PayloadSize) {
   var left: Int = size
-  while left > 0 { left -= connection.read_some(min(left, 4096)).size }
+  while left > 0 { left -= connection.read_some(min(left, max_read_size)).size }
   _ = connection.read_line(0)
 }
 

@@ -2,6 +2,7 @@
 // broker.
 import net
 import settings
+import streams
 import tasks
 import ./client { largest, ask, check_frames, open, publish, tick_of, try_publish, with_broker }
 
@@ -62,6 +63,44 @@ fn check_logs_leave_room(port: net.Port, size: Size, logger_count: Size, archive
   for archive in archives { check_still_open(archive) }
 }
 
+// The publishers take turns to write 16 KiB, as they would on a shared network.
+fn write_in_turns(publishers: [net.Conn], bytes: [u8]) {
+  for piece in bytes.chunks(16 << 10) {
+    for publisher in publishers { publisher.add(piece) }
+  }
+}
+
+fn messages(count: Size, payload: [u8]) -> List<u8> {
+  List.filled(count, concat(["publish {payload.size}\n", payload, "\n"])).join([])
+}
+
+// Returns the tick of each message that there was memory for. The connection has to go on working.
+fn read_replies(publisher: net.Conn, count: Size) -> List<Int> {
+  var lines = streams.LineReader.new(256), accepted_at = List<Int>()
+  for _ in 0..count {
+    if not publisher.next_line(edit lines) { panic("a publisher lost its connection") }
+    if lines.line() != "refused full" { accepted_at.push(tick_of(lines.line().utf8_lossy())) }
+  }
+
+  if not ask(publisher, "clock\n").starts_with("ok ") { panic("a publisher is out of step") }
+  accepted_at
+}
+
+fn check_bursts_reset_nobody(port: net.Port) {
+  rig = open(port, "declare strain 488 10 30")
+  desk = open(port, "subscribe strain radio 20")
+  var loggers = List<net.Conn>()
+  for number in 0..1000 { loggers.push(open(port, "declare log{number} 65524 10 30")) }
+
+  sample = List.filled(488, u8('x'))
+  var accepted_at = List<Int>()
+  for _ in 0..4 { accepted_at.push(publish(rig, sample)) }
+
+  write_in_turns(loggers, messages(4, List.filled(65_524, u8('x'))))
+  for logger in loggers { _ = read_replies(logger, 4) }
+  check_frames(desk, accepted_at, sample)
+}
+
 // On a busy machine the broker misses ticks, so the time alone doesn't keep a publisher to its
 // pace.
 fn wait_until_tick(connection: net.Conn, tick: Int) {
@@ -71,6 +110,7 @@ fn wait_until_tick(connection: net.Conn, tick: Int) {
 fn main() {
   port = settings.port("PORT") else panic("PORT isn't set")
   with_broker(port, memory: "64M", () => check_steady_logs_refuse_no_sensor(port))
+  with_broker(port, memory: "64M", () => check_bursts_reset_nobody(port))
   for size in [5000, 20_000, largest] {
     with_broker(port, memory: "64M", () => check_logs_leave_room(port, size, 900, none))
     for link in ["radio", "cable"] {

@@ -101,6 +101,39 @@ fn check_bursts_reset_nobody(port: net.Port) {
   check_frames(desk, accepted_at, sample)
 }
 
+data Crowd { count: Size, size: Size, slack: Int, subscription: Text? }
+
+// Every publisher stops halfway through a message. Together, those would need all of the memory.
+fn check_half_sent_messages_harm_nobody(port: net.Port, crowd: Crowd) {
+  rig = open(port, "declare wave 20000 1")
+  desk = open(port, "subscribe wave cable 1000")
+  var publishers = List<net.Conn>(), readers = List<net.Conn>()
+  for number in 0..crowd.count {
+    publishers.push(open(port, "declare log{number} {crowd.size} 1000 {crowd.slack}"))
+    if crowd.subscription is some(terms) {
+      readers.push(open(port, "subscribe log{number} {terms}"))
+    }
+  }
+
+  page = List.filled(crowd.size, u8('x'))
+  message = messages(1, page)
+  write_in_turns(publishers, message[..message.size - 100])
+  _ = tasks.sleep(100ms)
+  wave = List.filled(20_000, u8('x'))
+  check_frames(desk, [publish(rig, wave)], wave)
+
+  write_in_turns(publishers, message[message.size - 100..])
+  accepted_at = publishers.map(publisher => read_replies(publisher, 1))
+  if accepted_at.sum(ticks => ticks.size) < 50 { panic("a message that fitted was refused") }
+  for at, reader in readers {
+    if crowd.subscription == "cable" {
+      check_still_open(reader)
+    } else {
+      check_frames(reader, accepted_at[at], page)
+    }
+  }
+}
+
 // On a busy machine the broker misses ticks, so the time alone doesn't keep a publisher to its
 // pace.
 fn wait_until_tick(connection: net.Conn, tick: Int) {
@@ -111,6 +144,17 @@ fn main() {
   port = settings.port("PORT") else panic("PORT isn't set")
   with_broker(port, memory: "64M", () => check_steady_logs_refuse_no_sensor(port))
   with_broker(port, memory: "64M", () => check_bursts_reset_nobody(port))
+  for slack in [0, 1000] {
+    for crowd in [
+      Crowd { count: 1500, size: 40_000, slack, subscription: none },
+      Crowd { count: 1500, size: largest, slack, subscription: none },
+      Crowd { count: 800, size: largest, slack, subscription: "cable" },
+      Crowd { count: 800, size: largest, slack, subscription: "cable 1000" },
+    ] {
+      with_broker(port, memory: "64M", () => check_half_sent_messages_harm_nobody(port, crowd))
+    }
+  }
+
   for size in [5000, 20_000, largest] {
     with_broker(port, memory: "64M", () => check_logs_leave_room(port, size, 900, none))
     for link in ["radio", "cable"] {

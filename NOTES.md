@@ -14,17 +14,17 @@ None.
 5. Unreserved traffic gets all the room that reserved traffic leaves, and no more.
 6. My messages arrive whole, in order and once each, and only from the topic that I asked for.
 7. Unreserved traffic, however much of it there is, can't use up the memory that's kept for my
-   reserved measurements.
+   reserved measurements, and so never gets them refused. What's kept is one largest frame for each
+   reservation, up to 30% of the limit, and over a third of whatever else is free.
 8. A message for which I was told `ok` leaves by its deadline for each reserved subscriber that stays
    and reads, even if the broker is told to shut down.
 9. If each of my messages comes between 0 and SLACK ticks after its place on a timetable of one per
    INTERVAL, none is refused as too soon.
 10. While my topic lasts, from any tick to N ticks later, it has no more than
     1 + (N + SLACK) ÷ INTERVAL messages accepted.
-11. Bursts, of however small or large messages, never cost anyone a connection or an accepted message
-    for want of memory. The limit of this rule is that publishers that stall partway through a message
-    may be dropped. That happens once memory is over half full, if their half-sent messages hold an
-    eighth of it. At 64M it takes over 100 publishers, all stalled in the largest payload.
+11. Other people's logs and bursts, of however small or large messages, never cost me a connection or an
+    accepted message, unless I stall. A publisher that stalls partway through a message is dropped after a
+    minute, or perhaps sooner once memory is over half full.
 12. If I reserve with `latest` and a message is kept, my first frame is that message, unchanged, and my
     next is the very next one that the topic accepts. If I'm accepted in tick S, the kept message has
     left by S + DEADLINE. Once a shutdown has begun, `latest` makes no difference.
@@ -75,8 +75,10 @@ None.
   every queued reserved message, could take the broker past 70% of its memory limit. That uses up none
   of its publisher's allowance. Once the broker is past 70%, even a message with no reserved
   subscriber is refused.
-- While any topic has slack, a message is also refused if there was no memory for it when it began to
-  arrive. Its payload is read and thrown away, and then its publisher gets `refused full`.
+- A payload of over 1,024 bytes is also refused if there's no room to hold it when it begins to arrive.
+  It's read and thrown away, and then its publisher gets `refused full`. One that's given room keeps it
+  until it has arrived or its connection has ended, so stalled publishers can get such payloads refused.
+  Reserved topics' half-sent payloads count towards the 70%, on top of the memory that's seen in use.
 - On a link where some reservation has slack, a subscriber's queued messages count double for that once
   there's more than one, and each counts 24 bytes more, since its buffers may have to double.
 - Unreserved subscribers' part of the memory goes to whichever message comes first. So backlogs on a

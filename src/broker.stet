@@ -29,7 +29,7 @@ const output_added = tasks.Notify.new()
 
 pub shared port Hub = Broker {
   current_tick,
-  has_slack,
+  is_reserved,
   count_waiting,
   tick,
   declare,
@@ -212,7 +212,9 @@ pub fn Broker.new(settings: [LinkSetting]) -> Broker {
 
 pub fn Broker.current_tick(self) -> Tick { @now }
 
-pub fn Broker.has_slack(self) -> Bool { @topics.any((_, topic) => topic.declaration.slack > 0) }
+pub fn Broker.is_reserved(self, topic: Str) -> Bool {
+  @links.any((_, link) => link.reserved.lanes.any(lane => lane.topic == topic))
+}
 
 pub type DeclareReply = declared | too_bursty(most_slack: Int) | taken | mismatch(Declaration)
 

@@ -6,6 +6,7 @@ import net
 import tasks
 import server/listener
 import ./broker { Broker, Hub }
+import ./half_sent { HalfSent, Payloads }
 import ./link { LinkSetting }
 import ./shutdown
 import ./talk
@@ -24,7 +25,7 @@ data Options is cli.Cli {
 // The exit code is 2 for a bad option, and 1 for any other failure.
 fn main() {
   Options { listen: address, link: links, tick } = cli.read<Options>("lanes")
-  with Hub = Broker.new(links), Turns = Line.new() {
+  with Hub = Broker.new(links), HalfSent = Payloads.new(), Turns = Line.new() {
     has_listened = shutdown.limit(
       () => listener.serve(
         address.host,

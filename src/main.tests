@@ -727,9 +727,9 @@ test "publishers that use all their slack at once each have their burst leave in
   })
 }
 
-test "if any topic has slack, a message that begins while memory is short is skipped" {
+test "a large message that begins while memory is short is skipped" {
   with_server(() => {
-    expect send("other", "declare shock 8 10 1\n") == "ok\n"
+    expect send("other", "declare shock 8 10 {each(0, 1)}\n") == "ok\n"
     expect send("rig", "declare video 60000 1\n") == "ok\n"
     expect send("desk", "subscribe video cable 1\n") == "ok\n"
 
@@ -748,9 +748,9 @@ test "if any topic has slack, a message that begins while memory is short is ski
   })
 }
 
-test "if no topic has slack, a message only needs memory once it has all arrived" {
+test "a small message only needs memory once it has all arrived" {
   with_server(() => {
-    expect send("rig", "declare strain 8 1\n") == "ok\n"
+    expect send("rig", "declare strain 8 1 {each(0, 1)}\n") == "ok\n"
     runtime.simulate_memory_shortage(true)
     expect send("rig", "publish 5\n17") == ""
     runtime.simulate_memory_shortage(false)

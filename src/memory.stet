@@ -3,24 +3,41 @@ import net
 import runtime
 import server/config
 import ./broker { Hub }
+import ./half_sent { HalfSent, Hold }
 import ./terms { PayloadSize }
+
+data Usage {
+  limit: Size,
+  used: Size,
+  needed: Int,     // by reserved messages that have been accepted, and by one more
+  next: Size = 0,  // by one largest message for each reservation
+}
+
+// This is none if there's plainly no memory for the message's reserved subscribers.
+fn measure(topic: Str, size: PayloadSize) -> Usage? {
+  limit = read_size(:memory_limit) else Size.largest()
+  sample = read_size(:memory) else 0
+
+  // Some of these may be in the sample too. Other topics' payloads have too small a part to matter.
+  payloads = HalfSent.total(is_reserved: true)
+  used = Size.of(i128(sample) + payloads) else panic("the payloads are all in memory")
+
+  // The search is only worth its time if the answer could matter. An output that the quick estimate
+  // doesn't cover is in use already, and can only double.
+  var usage = Usage { limit, used, needed: Hub.memory_to_publish_anything() + used }
+  if divide(limit, used, usage.needed) != divide(limit, used: 0, needed: 0) {
+    usage.needed = Hub.memory_to_publish(topic, size)
+    usage.next = Hub.memory_for_largest_messages()
+  }
+
+  // This isn't enough by itself. It leaves out what connections hold, such as a blocked write.
+  if config.has_memory_for_growth(usage.needed) { usage } else { none }
+}
 
 // How many bytes unreserved subscribers may have waiting, if one more message is accepted. It's
 // none if there's no memory for that message's reserved subscribers.
 pub fn unreserved_allowance(topic: Str, size: PayloadSize) -> Size? {
-  limit = read_size(:memory_limit) else Size.largest()
-  used = read_size(:memory) else 0
-
-  // The search is only worth its time if the answer could matter. An output that the quick estimate
-  // doesn't cover is in use already, and can only double.
-  var needed = Hub.memory_to_publish_anything() + used, next: Size = 0
-  if divide(limit, used, needed) != divide(limit, used: 0, needed: 0) {
-    needed = Hub.memory_to_publish(topic, size)
-    next = Hub.memory_for_largest_messages()
-  }
-
-  // This isn't enough by itself. It leaves out what connections hold, such as a blocked write.
-  if not config.has_memory_for_growth(needed) { return none }
+  Usage { limit, used, needed, next } = try measure(topic, size)
   divide(limit, used, needed, next)
 }
 
@@ -28,10 +45,26 @@ pub fn unreserved_allowance(topic: Str, size: PayloadSize) -> Size? {
 // and if there's no memory for it then it's missed, and not refused.
 pub fn allowance_for_kept(topic: Str) -> Size { unreserved_allowance(topic, size: 0) else 0 }
 
-// Whether to refuse a message before its payload has arrived. Bursts can fill the memory so far
-// that the runtime would kill a connection for collecting one.
-pub fn is_short_amid_bursts(topic: Str, size: PayloadSize) -> Bool {
-  unreserved_allowance(topic, size) is none and Hub.has_slack()
+// Sets memory aside for a payload that has yet to arrive, if there's room for it.
+pub fn hold_payload(topic: Str, size: PayloadSize) -> Hold? {
+  is_reserved = Hub.is_reserved(topic)
+  room = try room_for_payloads(try measure(topic, size), is_reserved)
+  HalfSent.add(topic, size, is_reserved, room)
+}
+
+// Reserved topics' half-sent payloads get half of what's free. Other topics' get as much again as
+// unreserved subscribers do, so logs can't take the room that a reserved payload needs.
+fn room_for_payloads(usage: Usage, is_reserved: Bool) -> Size? {
+  spec free = usage.limit / 100 * 70 - usage.used - usage.needed
+
+  claim if is_reserved and free >= 0 { result == free / 2 }
+  claim if not is_reserved and result is some(room) and room > 0 {
+    room <= usage.limit / 8 and 2 * room <= free - min(usage.next, usage.limit / 100 * 30)
+  }
+
+  Usage { limit, used, needed, next } = usage
+  allowance = try divide(limit, used, needed, next)
+  Size.of(if is_reserved { (i128(limit / 100 * 70) - used - needed) / 2 } else { 2 * allowance })
 }
 
 // This is none where the runtime has no such number, as in a simulation.

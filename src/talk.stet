@@ -23,6 +23,9 @@ const max_piece_size = 64 << 10
 // silence.
 const max_read_size = 4096
 
+// A payload this small takes less than its connection does, so it needs no memory set aside.
+const max_small_payload_size = 1024
+
 // However its connection ends, a publisher gives up its topic.
 unique type Publisher { topic: Name, refusals: Refusals } cleanup Hub.remove_publisher(topic)
 
@@ -100,12 +103,22 @@ fn wait_for_turn(edit connection: Connection, longest_wait: Duration) {
 
 // Reads a message's payload, and returns the reply.
 fn receive_message(edit connection: Connection, topic: Str, size: PayloadSize) -> Text {
-  if connection.buffered_size() < size and memory.is_short_amid_bursts(topic, size) {
-    skip_payload(edit connection, size)
-    return "refused full\n"
+  payload = collect_payload(edit connection, topic, size) else return "refused full\n"
+  publish(topic, payload)
+}
+
+// Returns none, and throws the payload away, if there's no memory to hold it while it arrives.
+fn collect_payload(edit connection: Connection, topic: Str, size: PayloadSize) -> Payload? {
+  if size <= max(max_small_payload_size, connection.buffered_size()) {
+    return read_payload(edit connection, size)
   }
 
-  publish(topic, read_payload(edit connection, size))
+  _hold = memory.hold_payload(topic, size) else {
+    skip_payload(edit connection, size)
+    return none
+  }
+
+  read_payload(edit connection, size)
 }
 
 // The line ending after a payload catches most wrong sizes, which then fail with :too_long.

@@ -119,7 +119,9 @@ fn check_half_sent_messages_harm_nobody(port: net.Port, crowd: Crowd) {
   message = messages(1, page)
   write_in_turns(publishers, message[..message.size - 100])
   _ = tasks.sleep(100ms)
-  wave = List.filled(20_000, u8('x'))
+
+  // A large payload shares its room with other reserved topics', but never with logs.
+  wave = List.filled(if crowd.subscription == "cable 1000" { 1024 } else { 20_000 }, u8('x'))
   check_frames(desk, [publish(rig, wave)], wave)
 
   write_in_turns(publishers, message[message.size - 100..])
@@ -134,6 +136,24 @@ fn check_half_sent_messages_harm_nobody(port: net.Port, crowd: Crowd) {
   }
 }
 
+// Each round's half-sent payloads are more than there's room for, so none may be left over.
+fn check_abandoned_payloads_are_forgotten(port: net.Port) {
+  page = List.filled(largest, u8('x'))
+  for round in 0..3 {
+    var loggers = List<net.Conn>()
+    for number in 0..200 {
+      loggers.push(open(port, "declare log{round}-{number} {largest} 1"))
+    }
+
+    _ = publish(loggers[0], page)
+    write_in_turns(loggers, messages(1, page)[..100])
+    for logger in loggers { Net.shutdown(logger) }
+    for logger in loggers {
+      if logger.next() is not none { panic("half a message got a reply") }
+    }
+  }
+}
+
 // On a busy machine the broker misses ticks, so the time alone doesn't keep a publisher to its
 // pace.
 fn wait_until_tick(connection: net.Conn, tick: Int) {
@@ -144,6 +164,7 @@ fn main() {
   port = settings.port("PORT") else panic("PORT isn't set")
   with_broker(port, memory: "64M", () => check_steady_logs_refuse_no_sensor(port))
   with_broker(port, memory: "64M", () => check_bursts_reset_nobody(port))
+  with_broker(port, memory: "64M", () => check_abandoned_payloads_are_forgotten(port))
   for slack in [0, 1000] {
     for crowd in [
       Crowd { count: 1500, size: 40_000, slack, subscription: none },

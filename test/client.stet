@@ -35,6 +35,12 @@ pub fn wait_for_next_tick(connection: net.Conn) {
   while ask(connection, "clock\n") == before {}
 }
 
+// On a busy machine the broker misses ticks, so the time alone doesn't keep a publisher to its
+// pace.
+pub fn wait_until_tick(connection: net.Conn, tick: Int) {
+  while tick_of(ask(connection, "clock\n").cut_last(' ').0) < tick {}
+}
+
 pub fn try_publish(connection: net.Conn, payload: [u8]) -> Text {
   ask(connection, concat(["publish {payload.size}\n", payload, "\n"]))
 }

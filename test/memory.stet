@@ -4,7 +4,9 @@ import net
 import settings
 import streams
 import tasks
-import ./client { largest, ask, check_frames, open, publish, tick_of, try_publish, with_broker }
+import ./client {
+  largest, ask, check_frames, open, publish, tick_of, try_publish, wait_until_tick, with_broker,
+}
 
 fn check_log_reply(reply: Str) {
   if reply != "refused full" { _ = tick_of(reply) }
@@ -152,12 +154,6 @@ fn check_abandoned_payloads_are_forgotten(port: net.Port) {
       if logger.next() is not none { panic("half a message got a reply") }
     }
   }
-}
-
-// On a busy machine the broker misses ticks, so the time alone doesn't keep a publisher to its
-// pace.
-fn wait_until_tick(connection: net.Conn, tick: Int) {
-  while tick_of(ask(connection, "clock\n").cut_last(' ').0) < tick {}
 }
 
 fn main() {

@@ -473,6 +473,7 @@ pub fn Broker.reserve(
   link_name: Name,
   deadline: Span,
   start: Start = :next,
+  memory_limit: Size = Size.largest(),
 ) -> SubscribeReply {
   claim match result {
     :subscribed(id) => @links[link_name].reserved.lanes

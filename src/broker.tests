@@ -495,3 +495,34 @@ test "an unreserved copy of a kept message comes out of the allowance, or is mis
   next = protocol.encode_frame(2, 2, [])
   expect displays.map(id => broker.take_output(id).bytes) == [kept + next, kept + next, next]
 }
+
+test "whoever reserves later, an idle broker has the memory for each topic's largest message" (
+  seed: u64,
+) {
+  var rng = random.new(seed)
+  var broker = Broker.new(link_names.map(name => LinkSetting { name, capacity: 1_000_000 }))
+  largest: List<PayloadSize> = [0, 1024, rng.below(65_537), 65_536, 65_536]
+  for at, topic in topic_names {
+    _ = broker.declare(topic, Declaration { largest: largest[at], interval: 1000 })
+  }
+
+  limit: Size = (1 << 20) + rng.below(3 << 20)
+  var desks = List<SubscriberId>()
+  for _ in 0..150 {
+    if rng.below(5) == 0 and not desks.is_empty() {
+      broker.unsubscribe(desks.remove(rng.below(desks.size)))
+    }
+
+    topic = topic_names[rng.below(topic_names.size)]
+    reply = broker.reserve(topic, link_names[rng.below(link_names.size)], 1000, :next, limit)
+    if reply is :subscribed(id) { desks.push(id) } else { expect reply == :refused(:full) }
+
+    // The listener allows 20 KiB for a connection, and a message is refused past 70%.
+    connections = (topic_names.size + desks.size) * (20 << 10)
+    for at, name in topic_names {
+      expect connections + broker.memory_to_publish(name, largest[at]) <= limit * 70 / 100
+    }
+  }
+
+  expect desks.size >= 10
+}

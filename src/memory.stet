@@ -15,7 +15,7 @@ data Usage {
 
 // This is none if there's plainly no memory for the message's reserved subscribers.
 fn measure(topic: Str, size: PayloadSize) -> Usage? {
-  limit = read_size(:memory_limit) else Size.largest()
+  limit = process_limit()
   sample = read_size(:memory) else 0
 
   // Some of these may be in the sample too. Other topics' payloads have too small a part to matter.
@@ -66,6 +66,8 @@ fn room_for_payloads(usage: Usage, is_reserved: Bool) -> Size? {
   allowance = try divide(limit, used, needed, next)
   Size.of(if is_reserved { (i128(limit / 100 * 70) - used - needed) / 2 } else { 2 * allowance })
 }
+
+pub fn process_limit() -> Size { read_size(:memory_limit) else Size.largest() }
 
 // This is none where the runtime has no such number, as in a simulation.
 fn read_size(metric: net.Metric) -> Size? { Size.of(try runtime.read(metric)) }

@@ -56,7 +56,7 @@ pub fn handle_connection(edit connection: Connection, tick_length: Duration) {
       :subscribe(topic, link, deadline, start) => {
         if publisher is not none { return connection.send("bad\n") }
         reply = match deadline {
-          some(ticks) => Hub.reserve(topic, link, ticks, start)
+          some(ticks) => Hub.reserve(topic, link, ticks, start, memory.process_limit())
           none => {
             allowance = if start is :latest { memory.allowance_for_kept(topic) } else { 0 }
             Hub.subscribe_unreserved(topic, link, start, allowance)

@@ -32,6 +32,8 @@ None.
 14. If I obey my declaration, or read all that I'm sent as it comes, publishers that overrun theirs cost
     me no message and no connection. The limit of this rule is that one that overruns can make about
     twice the work that its declaration allows, and the broker needs time for that.
+15. Nobody's later reservation leaves an idle broker unable to accept my topic's largest message. The
+    limit of this rule is that other connections take memory too, and may take what's left.
 
 ## Other rules
 - The operator states a link's capacity, when the broker starts. A subscriber only names a link.
@@ -71,6 +73,10 @@ None.
 - A subscriber is disconnected, and loses its reservation, if it blocks a write for a minute. So is one
   that has more than 256 KiB waiting behind a write, once the broker has waited 100 ms for that write.
   Time in which the broker is busy counts a fiftieth, so one that's never idle waits five seconds.
+- A reservation gets `refused full`, ahead of `too_tight` and `no_room`, if one largest frame for each of
+  its topic's reservations would come to over 30% of the memory limit. So does one that would take this
+  count past 70%: the most that any one topic's frames come to, and 24 KiB for each topic and subscriber.
+  That only happens once they have two thirds of the places for connections.
 - A message gets `refused full` if its reserved subscribers' copies, and those still to be made of
   every queued reserved message, could take the broker past 70% of its memory limit. That uses up none
   of its publisher's allowance. Once the broker is past 70%, even a message with no reserved

@@ -20,6 +20,9 @@ import ./unreserved { backlog }
 const max_lanes_per_link = 1000
 const max_feeds_per_link = 1000
 
+// A little more than the most that a connection was seen to take, with its topic's kept message.
+const connection_size = 24 << 10
+
 // A subscriber that leaves more than this unread, beyond what TCP holds, is cut off, once the
 // broker has waited `max_wait` for it.
 const max_unwritten = 256 << 10
@@ -316,6 +319,29 @@ pub fn Broker.memory_for_largest_messages(self) -> Size {
   Size.of(total) else panic("the lanes are all in memory")
 }
 
+// The most that the copies of any one message would take, if `topic` had one more reservation.
+fn most_copies(links: Map<Text, Link>, topic: Str, frame_size: Int) -> Int {
+  var by_topic = Map<Text, Int>(), most = frame_size
+  by_topic[topic] = frame_size
+  for _, link in links {
+    for lane in link.reserved.lanes {
+      edit total = by_topic.get_or_insert(lane.topic, 0)
+      add(edit total, lane.declaration.largest_frame())
+      most = max(most, total)
+    }
+  }
+
+  most
+}
+
+// Whether, with one more reservation, an idle broker could still accept any topic's largest
+// message. It doesn't go by the memory in use, so that an offer stays good while messages flow.
+fn Broker.has_memory_to_reserve(self, topic: Str, frame_size: Int, limit: Size) -> Bool {
+  copies = most_copies(@links, topic, frame_size)
+  connections = i128(@topics.size + @subscriptions.size + 1) * connection_size
+  copies <= limit / 100 * 30 and connections + copies <= limit / 100 * 70
+}
+
 fn count_unreserved(links: Map<Text, Link>, subscriptions: Subscriptions) -> Int {
   claim result == total_backlog(links) + unreserved_output(subscriptions)
 
@@ -455,11 +481,13 @@ spec fn Broker.can_promise(
   link_name: Str,
   deadline: Span,
   start: Start,
+  memory_limit: Size,
 ) -> Bool {
   has_kept = @kept_for(topic_name, start) is not none
   @topics.get(topic_name) is some(topic)
     and @links.get(link_name) is some(link)
     and link.reserved.lanes.size < max_lanes_per_link
+    and @has_memory_to_reserve(topic_name, topic.declaration.largest_frame(), memory_limit)
     and link.reserved.has_room_for(demand.worst_case(topic.declaration, deadline, has_kept))
 }
 
@@ -480,9 +508,11 @@ pub fn Broker.reserve(
       == (old @links)[link_name].reserved.lanes
         + [Lane.new(id, topic, @topics[topic].declaration, deadline, @kept_for(topic, start), @now)]
     :refused(:too_tight(offer)) => offer > deadline and every other: Span {
-      @can_promise(topic, link_name, other, start) == (other >= offer)
+      @can_promise(topic, link_name, other, start, memory_limit) == (other >= offer)
     }
-    :refused(_) => every other: Span { not @can_promise(topic, link_name, other, start) }
+    :refused(_) => every other: Span {
+      not @can_promise(topic, link_name, other, start, memory_limit)
+    }
   }
 
   // It has the deadline that was asked for. It's sent nothing from before, unless it asked for the
@@ -499,7 +529,8 @@ pub fn Broker.reserve(
       }
   }
 
-  claim (result is :subscribed(_)) == (old self).can_promise(topic, link_name, deadline, start)
+  claim (result is :subscribed(_))
+    == (old self).can_promise(topic, link_name, deadline, start, memory_limit)
 
   claim if result is :subscribed(id) {
     @has_added(id, Subscription { topic, link: link_name, is_reserved: true }, old self)
@@ -507,8 +538,9 @@ pub fn Broker.reserve(
 
   declaration = @topics.get(topic)?.declaration else return :refused(:unknown_topic)
   kept = @kept_for(topic, start)
+  has_memory = @has_memory_to_reserve(topic, declaration.largest_frame(), memory_limit)
   edit link = @links.get(link_name) else return :refused(:unknown_link)
-  if link.reserved.lanes.size >= max_lanes_per_link { return :refused(:full) }
+  if link.reserved.lanes.size >= max_lanes_per_link or not has_memory { return :refused(:full) }
 
   id = SubscriberId(@subscribers_so_far)
   if not link.reserved.admit(id, topic, declaration, deadline, kept) {

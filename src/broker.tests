@@ -517,12 +517,29 @@ test "whoever reserves later, an idle broker has the memory for each topic's lar
     reply = broker.reserve(topic, link_names[rng.below(link_names.size)], 1000, :next, limit)
     if reply is :subscribed(id) { desks.push(id) } else { expect reply == :refused(:full) }
 
-    // The listener allows 20 KiB for a connection, and a message is refused past 70%.
-    connections = (topic_names.size + desks.size) * (20 << 10)
+    // A connection may take 24 KiB, and a message is refused past 70%.
+    connections = (topic_names.size + desks.size) * (24 << 10)
     for at, name in topic_names {
       expect connections + broker.memory_to_publish(name, largest[at]) <= limit * 70 / 100
     }
   }
 
-  expect desks.size >= 10
+  expect desks.size >= 8
+}
+
+test "a reservation with no memory is refused ahead of an offer, until another leaves" {
+  var broker = Broker.new(link_names.map(name => LinkSetting { name, capacity: 2000 }))
+  _ = broker.declare("video", Declaration { largest: 29_988, interval: 1000 })
+  _ = broker.declare("strain", Declaration { largest: 8, interval: 1000 })
+
+  // Ten copies are 30% of this.
+  limit = 1_000_000
+  desks = List.filled_by(10, _ => accepted(broker.reserve("video", "cable", 1000, :next, limit)))
+  expect broker.reserve("video", "radio", each(1, 1000), :next, limit) == :refused(:full)
+  expect broker.reserve("video", "laser", 1, :next, limit) == :refused(:unknown_link)
+  expect broker.reserve("strain", "cable", 1000, :next, limit) is :subscribed(_)
+
+  broker.unsubscribe(desks[0])
+  expect broker.reserve("video", "radio", 1, :next, limit) == :refused(:too_tight(15))
+  expect broker.reserve("video", "radio", 15, :next, limit) is :subscribed(_)
 }

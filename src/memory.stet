@@ -57,7 +57,7 @@ pub fn hold_payload(topic: Str, size: PayloadSize) -> Hold? {
 fn room_for_payloads(usage: Usage, is_reserved: Bool) -> Size? {
   spec free = usage.limit / 100 * 70 - usage.used - usage.needed
 
-  claim if is_reserved and free >= 0 { result == free / 2 }
+  claim if is_reserved and 0 <= free <= usage.limit { result == free / 2 }
   claim if not is_reserved and result is some(room) and room > 0 {
     room <= usage.limit / 8 and 2 * room <= free - min(usage.next, usage.limit / 100 * 30)
   }

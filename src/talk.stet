@@ -135,7 +135,7 @@ fn read_payload(edit connection: Connection, size: PayloadSize) -> Payload {
   }
 
   _ = connection.read_line(0)
-  payload
+  Payload.of(payload) else panic("no read takes more than it's asked for")
 }
 
 // This holds next to nothing, however slowly the payload arrives.

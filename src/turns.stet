@@ -10,7 +10,7 @@ fn refusals_per_turn(size: PayloadSize) -> Int { (256 << 10) / max(size, 8 << 10
 // more. So one that obeys its declaration never waits, even if every message finds no memory.
 pub type Refusals {
   declaration: Declaration,
-  mark: Int = 0,  // like a topic's, but only refusals move it
+  mark: Tick = 0,  // like a topic's, but only refusals move it
 }
 
 pub fn Refusals.new(declaration: Declaration) -> Refusals { Refusals { declaration } }
@@ -20,7 +20,8 @@ pub fn Refusals.add(edit self, size: PayloadSize, now: Tick) -> Bool {
   turns_worth = refusals_per_turn(size) * @declaration.interval
   ahead = max(@mark, now) - now + @declaration.interval
   must_wait = ahead > @declaration.slack + turns_worth
-  @mark = now + ahead - if must_wait { turns_worth } else { 0 }
+  mark = i128(now) + ahead - if must_wait { turns_worth } else { 0 }
+  @mark = Tick.of(mark) else panic("the ticks ran out")
   must_wait
 }
 

@@ -173,9 +173,9 @@ fn main() {
   }
 
   for size in [5000, 20_000, largest] {
-    with_broker(port, memory: "64M", () => check_logs_leave_room(port, size, 900, none))
+    with_broker(port, memory: "64M", () => check_logs_leave_room(port, size, 700, none))
     for link in ["radio", "cable"] {
-      with_broker(port, memory: "64M", () => check_logs_leave_room(port, size, 500, link))
+      with_broker(port, memory: "64M", () => check_logs_leave_room(port, size, 400, link))
     }
   }
 }

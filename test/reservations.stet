@@ -2,7 +2,9 @@
 import net
 import settings
 import tasks
-import ./client { largest, ask, frame, open, publish, read_bytes, wait_until_tick, with_broker }
+import ./client {
+  largest, ask, check_first_frame, frame, open, publish, read_bytes, wait_until_tick, with_broker,
+}
 
 const links = "--link cable=1000000 --link radio=2000"
 
@@ -48,8 +50,37 @@ fn check_later_reservations_leave_room(port: net.Port, fewest_accepted: Size) {
   _ = open(port, "subscribe video cable 50")
 }
 
+// Publishers that have each held a message, and smaller reservations, take all the room that's
+// left.
+fn check_fullest_broker_leaves_room(port: net.Port, rig_count: Size) {
+  page = List.filled(1024, u8('x'))
+  var rigs = List<net.Conn>()
+  for number in 0..rig_count {
+    rigs.push(open(port, "declare rig{number} 1024 100000 300000"))
+  }
+
+  for rig in rigs {
+    for _ in 0..4 { _ = publish(rig, page) }
+  }
+
+  camera = open(port, "declare video {largest} 1000")
+  screens = apply(port, 320, "subscribe video cable 1000")
+  if screens.accepted.size < 150 { panic("a reservation that fitted was refused") }
+  var latecomers = apply(port, 1300 - rig_count, "subscribe rig0 cable 1000000")
+  latecomers.refused.clear()
+  _ = tasks.sleep(500ms)
+
+  picture = List.filled(largest, u8('x'))
+  tick = publish(camera, picture)
+  for screen in screens.accepted { check_first_frame(screen, tick, picture) }
+  if latecomers.accepted.any(desk => Net.peek(desk) is not :quiet) { panic("a desk was disturbed") }
+}
+
 fn main() {
   port = settings.port("PORT") else panic("PORT isn't set")
   with_broker(port, memory: "64M", links, () => check_later_reservations_leave_room(port, 301))
   with_broker(port, memory: "256M", links, () => check_later_reservations_leave_room(port, 701))
+  for rig_count in [1, 650, 1300] {
+    with_broker(port, memory: "64M", links, () => check_fullest_broker_leaves_room(port, rig_count))
+  }
 }

@@ -220,14 +220,23 @@ fn check_longest_burst(port: net.Port, desk_count: Size, fits: Bool) {
   for desk in desks { check_frames(desk, accepted_at, []) }
 
   // The queues have given their memory back, so there's room for these copies.
-  camera = open(port, "declare video {largest} 1000")
-  var screens = List<net.Conn>()
-  for _ in 0..400 { screens.push(open(port, "subscribe video cable 1000000")) }
+  var cameras = List<Camera>()
+  for number in 0..2 {
+    connection = open(port, "declare video-{number} {largest} 1000")
+    var screens = List<net.Conn>()
+    for _ in 0..200 {
+      screens.push(open(port, "subscribe video-{number} cable 1000000"))
+    }
 
-  wait_for_next_tick(camera)
+    cameras.push(Camera { connection, screens })
+  }
+
+  wait_for_next_tick(cameras[0].connection)
   picture = List.filled(largest, u8('x'))
-  tick = publish(camera, picture)
-  for screen in screens { check_first_frame(screen, tick, picture) }
+  for edit camera in cameras { camera.accepted_at.push(publish(camera.connection, picture)) }
+  for camera in cameras {
+    for screen in camera.screens { check_frames(screen, camera.accepted_at, picture) }
+  }
 }
 
 // Nobody reads until the end, nor falls far enough behind to be cut off.

@@ -13,9 +13,10 @@ None.
    none, none would be.
 5. Unreserved traffic gets all the room that reserved traffic leaves, and no more.
 6. My messages arrive whole, in order and once each, and only from the topic that I asked for.
-7. Unreserved traffic, however much of it there is, can't use up the memory that's kept for my
-   reserved measurements, and so never gets them refused. What's kept is one largest frame for each
-   reservation, up to 30% of the limit, and over a third of whatever else is free.
+7. Unreserved traffic, however much of it there is, can't use up the memory that's kept for my reserved
+   measurements, and so never gets them refused. The limits of this rule are that what's kept is one
+   largest frame for each reservation, up to 30% of the memory, and that loggers' and subscribers'
+   connections take memory like any others, up to 24 KiB each.
 8. A message for which I was told `ok` leaves by its deadline for each reserved subscriber that stays
    and reads, even if the broker is told to shut down.
 9. If each of my messages comes between 0 and SLACK ticks after its place on a timetable of one per
@@ -31,7 +32,8 @@ None.
 13. If I don't ask for `latest`, I get nothing that was accepted before I subscribed.
 14. If I obey my declaration, or read all that I'm sent as it comes, publishers that overrun theirs cost
     me no message and no connection. The limit of this rule is that one that overruns can make about
-    twice the work that its declaration allows, and the broker needs time for that.
+    twice the work that its declaration allows, after a turn's worth of refusals at once, and the broker
+    needs time for that.
 15. Nobody's later reservation leaves an idle broker unable to accept my topic's largest message. The
     limit of this rule is that other connections take memory too, and may take what's left.
 
@@ -45,7 +47,8 @@ None.
   a turn's worth more. That's 32 refusals, or 256 KiB of refused payloads if that's fewer. After that, it
   waits for a turn before its next command is read. All publishers share the turns, which are 2 ms apart.
   But unless its message was too large, a publisher waits no longer than half the time in which it could
-  publish a turn's worth, so one that was held up can catch up.
+  publish a turn's worth, so one that was held up can catch up. If it disconnects, it keeps its topic until
+  its wait is over.
 - There's no sign-in. Anyone who can reach the port may publish or reserve, so the broker belongs on
   the rig's own network.
 - A subscriber that paused, or that the broker was too busy to write to, catches up in one burst. On the

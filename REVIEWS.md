@@ -1,4 +1,6 @@
 # Reviews
+The four bugs below have since been fixed, and later reservations no longer shut out an earlier one.
+The owner has decided that the other behaviour stays.
 
 ## 2027-01-09, of 41ffe70
 Two bugs, both seen on the built program with `STET_MEMORY=64M` and hundreds of publishers of large

@@ -68,7 +68,9 @@ fn check_fullest_broker_leaves_room(port: net.Port, rig_count: Size) {
   if screens.accepted.size < 150 { panic("a reservation that fitted was refused") }
   var latecomers = apply(port, 1300 - rig_count, "subscribe rig0 cable 1000000")
   latecomers.refused.clear()
-  _ = tasks.sleep(500ms)
+
+  // The promise is about an idle broker, and a connection keeps its buffer for a second of silence.
+  _ = tasks.sleep(1500ms)
 
   picture = List.filled(largest, u8('x'))
   tick = publish(camera, picture)

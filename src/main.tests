@@ -27,6 +27,10 @@ fn frame(sequence: u32, tick: u32, payload: Str) -> List<u8> {
   concat([u32(payload.size).be_bytes(), sequence.be_bytes(), tick.be_bytes(), payload])
 }
 
+fn tick_of(reply: Str) -> u32 {
+  u32(reply.trim().strip_prefix("ok ")?.to_int() else panic("a message got `{reply}`"))
+}
+
 // Waits for the next tick to begin.
 fn next_tick() {
   tick = send("timekeeper", "clock\n")
@@ -88,6 +92,29 @@ test "a bad line closes the connection, and frees its topic" {
     reply = write_bytes("first", "declare strain 8 5\n{line}\n", 200ms)
     expect reply.bytes() == "ok\nbad\n" and reply.is_closed()
     expect send("second", "declare strain 8 5\n") == "ok\n"
+  })
+}
+
+test "lines may end in CR LF, and a payload is never taken for a command or for HTTP" {
+  with_server(tick: 10ms, radio: 100, () => {
+    expect send("rig", "declare note 32 1\r\n") == "ok\n"
+    expect send("desk", "subscribe note radio 1\r\n") == "ok\n"
+
+    payload = "GET / HTTP/1.1\r\nclock\r\n"
+    reply = send("rig", "publish 23\r\n{payload}\r\n")
+    tick = tick_of(reply)
+    expect reply == "ok {tick}\n" and receive("rig").is_empty()
+
+    stream = receive("desk")
+    expect stream.size == 35 and stream == frame(sequence: 0, tick, payload)
+  })
+}
+
+test "a first line that looks like HTTP closes the connection with no reply" {
+  with_server(tick: 10ms, radio: 100, () => {
+    (line, expected) = each(("GET / HTTP/1.1", ""), ("GET /", "bad\n"))
+    reply = write_bytes("browser", "{line}{each("\n", "\r\n")}", 200ms)
+    expect reply.bytes() == expected and reply.is_closed()
   })
 }
 
@@ -180,6 +207,19 @@ test "the operator has to state each link once, with a capacity" {
   scenarios.run(main, autostart: false, () => {
     links = each("", "--link radio", "--link radio=0", "--link radio=1 --link radio=2")
     expect scenarios.run_command("--listen 127.0.0.1:8090 {links}").exit_code == 2
+  })
+}
+
+test "a tick may last from a millisecond to a minute" {
+  (tick, micros) = each((1ms, 1000), (1m, 60_000_000))
+  with_server(tick, () => { expect send("a", "clock\n").ends_with(" {micros}\n") })
+}
+
+test "a tick that's any shorter or longer is a bad option" {
+  scenarios.run(main, autostart: false, () => {
+    tick = each("999us", "61s")
+    result = scenarios.run_command("--listen 127.0.0.1:8090 --link radio=100 --tick {tick}")
+    expect result.exit_code == 2 and result.stderr.contains("--tick")
   })
 }
 
@@ -870,6 +910,23 @@ test "`latest` comes once, at the end, and after a link" {
     expect reply.bytes() == "bad\n" and reply.is_closed()
     expect send("b", "subscribe valve latest\n") == "refused unknown_link\n"
     expect send("c", "subscribe pump radio 5 latest\n") == "refused unknown_topic\n"
+  })
+}
+
+test "a link may be called `latest`" {
+  scenarios.run(main, settings: ["--listen", "127.0.0.1:8090", "--link", "latest=100"], () => {
+    expect send("rig", "declare valve 8 1000\n") == "ok\n"
+    kept = frame(sequence: 0, tick_of(publish("rig", "open")), "open")
+
+    // The kept message leaves in the next tick, so it's seen along with the reply.
+    expect send("archive", "subscribe valve latest\n") == "ok\n"
+    for (display, ending) in [("unreserved", "latest"), ("reserved", "5 latest")] {
+      stream = write_bytes(display, "subscribe valve latest {ending}\n", 200ms).bytes()
+      expect stream == concat(["ok\n", kept])
+    }
+
+    wait(1s)
+    expect ["archive", "unreserved", "reserved"].all(name => receive(name).is_empty())
   })
 }
 

@@ -3,6 +3,7 @@
 import exec
 import net
 import tasks
+import unix { SignalKind }
 
 pub const header_size = 12
 pub const largest = 65_536
@@ -69,7 +70,8 @@ pub fn check_first_frame(connection: net.Conn, tick: Int, payload: [u8]) {
   check_frames(connection, [tick], payload)
 }
 
-pub fn start_broker(port: net.Port, memory: Str, links: Str) -> exec.Child {
+// This doesn't wait for the broker to listen.
+pub fn launch_broker(port: net.Port, memory: Str, links: Str) -> exec.Child {
   program = Env.get("PROGRAM") else panic("PROGRAM isn't set")
   arguments: List<Text> = "--listen 127.0.0.1:{port} {links}".words().map(word => copy word)
   :started(server) = exec.start(exec.any_program(program, arguments), exec.Start {
@@ -78,12 +80,21 @@ pub fn start_broker(port: net.Port, memory: Str, links: Str) -> exec.Child {
     env: [exec.Variable { name: "STET_MEMORY", value: memory }],
   }) else panic("the broker didn't start")
 
+  server
+}
+
+pub fn start_broker(port: net.Port, memory: Str, links: Str) -> exec.Child {
+  server = launch_broker(port, memory, links)
   if Exec.stream(server, :output)?.next() is none { panic("the broker didn't start") }
   server
 }
 
-pub fn stop_broker(server: exec.Child, limit: Duration) {
-  if exec.stop(server, :term, limit) is not :exited(0) { panic("the broker didn't stop cleanly") }
+pub fn send_signal(server: exec.Child, signal: SignalKind) {
+  if Exec.signal(server, signal, false) is not :done { panic("the broker has gone") }
+}
+
+pub fn stop_broker(server: exec.Child, limit: Duration, signal: SignalKind = :term) {
+  if exec.stop(server, signal, limit) is not :exited(0) { panic("the broker didn't stop cleanly") }
 }
 
 pub fn with_broker<E>(

@@ -50,6 +50,27 @@ fn check_later_reservations_leave_room(port: net.Port, fewest_accepted: Size) {
   _ = open(port, "subscribe video cable 50")
 }
 
+fn check_limit_covers_all_links(port: net.Port) {
+  camera = open(port, "declare video {largest} 1000")
+  var screens = List<net.Conn>()
+  for at in 0..307 {
+    screens.push(open(port, "subscribe video {if at < 200 { "a" } else { "b" }} 1000"))
+  }
+
+  late = net.connect("127.0.0.1", port)
+  for link in ["a", "b"] {
+    if ask(late, "subscribe video {link} 1000\n") != "refused full" {
+      panic("a topic has too many reservations")
+    }
+  }
+
+  if ask(late, "subscribe video b\n") != "ok" { panic("an unreserved subscriber was refused") }
+
+  picture = List.filled_by(largest, i => u8(i % 251))
+  tick = publish(camera, picture)
+  for screen in screens { check_first_frame(screen, tick, picture) }
+}
+
 // Publishers that have each held a message, and smaller reservations, take all the room that's
 // left.
 fn check_fullest_broker_leaves_room(port: net.Port, rig_count: Size) {
@@ -82,6 +103,10 @@ fn main() {
   port = settings.port("PORT") else panic("PORT isn't set")
   with_broker(port, memory: "64M", links, () => check_later_reservations_leave_room(port, 301))
   with_broker(port, memory: "256M", links, () => check_later_reservations_leave_room(port, 701))
+  with_broker(port, memory: "64M", links: "--link a=1000000 --link b=1000000", () => {
+    check_limit_covers_all_links(port)
+  })
+
   for rig_count in [1, 650, 1300] {
     with_broker(port, memory: "64M", links, () => check_fullest_broker_leaves_room(port, rig_count))
   }

@@ -1,11 +1,13 @@
 // Checks the built broker on real sockets and a real clock, at its largest sizes. This runs in an
 // empty folder, with the program's path in PROGRAM and a free port in PORT.
+import exec
 import net
 import settings
 import tasks
 import ./client {
   header_size, largest, ask, check_first_frame, check_frames, frame, open, publish, read_bytes,
-  start_broker, stop_broker, tick_of, try_publish, wait_for_next_tick, with_broker,
+  launch_broker, send_signal, start_broker, stop_broker, tick_of, try_publish, wait_for_next_tick,
+  with_broker,
 }
 
 fn check_fullest_link(port: net.Port) {
@@ -377,6 +379,48 @@ fn check_unread_bytes_dont_hold_up_a_shutdown(port: net.Port) {
   check_some_frames(read_bytes(archive, header_size + largest), accepted_at, page)
 }
 
+fn check_interrupt_sends_everything(port: net.Port) {
+  server = start_broker(port, memory: "1G", links: "--link radio=20")
+  rig = open(port, "declare dump 1988 100")
+  desk = open(port, "subscribe dump radio 100")
+
+  dump = List.filled(1988, u8('x'))
+  tick = publish(rig, dump)
+  stop_broker(server, 30s, signal: :int)
+  check_first_frame(desk, tick, dump)
+  if desk.next() is not none { panic("a stream went on after its last frame") }
+}
+
+// The message would take ten seconds to leave.
+fn check_interrupt_cuts_a_shutdown_short(port: net.Port) {
+  server = start_broker(port, memory: "1G", links: "--link radio=20")
+  rig = open(port, "declare dump 19988 1000")
+  desk = open(port, "subscribe dump radio 1000")
+  _ = publish(rig, List.filled(19_988, u8('x')))
+
+  send_signal(server, :term)
+  if has_ended_within(server, 1500ms) { panic("a shutdown didn't wait for a reserved message") }
+  send_signal(server, :int)
+  if not has_ended_within(server, 1s) { panic("SIGINT didn't cut a shutdown short") }
+
+  var stream = List<u8>()
+  while Net.read(desk, edit stream, largest) is :ok(size) and size > 0 {}
+  if stream.size >= 20_000 { panic("the link ran faster than its capacity") }
+}
+
+fn has_ended_within(server: exec.Child, time: Duration) -> Bool {
+  tasks.limit_waits(time, () => exec.wait_for_end(server)) is :exited(_) | :killed(_)
+}
+
+fn check_port_is_not_shared(port: net.Port) {
+  second = launch_broker(port, memory: "1G", links: "--link radio=100")
+  if Exec.stream(second, :output)?.next() is not none { panic("a second broker is listening") }
+  if exec.wait_for_end(second) is not :exited(1) { panic("a second broker didn't exit with 1") }
+
+  first = net.connect("127.0.0.1", port)
+  if not ask(first, "clock\n").starts_with("ok ") { panic("the first broker was disturbed") }
+}
+
 fn main() {
   port = settings.port("PORT") else panic("PORT isn't set")
   with_broker(port, memory: "1G", () => {
@@ -409,4 +453,7 @@ fn main() {
 
   check_shutdown_sends_everything(port)
   check_unread_bytes_dont_hold_up_a_shutdown(port)
+  check_interrupt_sends_everything(port)
+  check_interrupt_cuts_a_shutdown_short(port)
+  with_broker(port, memory: "1G", () => check_port_is_not_shared(port))
 }

@@ -1,6 +1,6 @@
 // The state that all connections share: the clock, the topics, the links and their subscribers.
 
-part broker_tick, lemmas/broker
+part broker_tick, memory/estimates, lemmas/broker
 
 import tasks
 import ./demand
@@ -19,9 +19,6 @@ import ./unreserved { backlog }
 // can't crowd out reserved ones.
 const max_lanes_per_link = 1000
 const max_feeds_per_link = 1000
-
-// A little more than the most that a connection was seen to take, with its topic's kept message.
-const connection_size = 24 << 10
 
 // A subscriber that leaves more than this unread, beyond what TCP holds, is cut off, once the
 // broker has waited `max_wait` for it.
@@ -252,94 +249,6 @@ pub fn Broker.declare(edit self, name: Name, declaration: Declaration) -> Declar
   }
 
   :declared
-}
-
-// About the most that the broker can grow for reserved subscribers, if it accepts one more message.
-// Each gets a copy of it, and the output of one that's behind may double to make room for that.
-// What's already queued, on any topic, has yet to be copied to an output too.
-pub fn Broker.memory_to_publish(self, topic: Str, size: PayloadSize) -> Int {
-  // No message is refused for the sake of unreserved subscribers.
-  claim if every _, subscription in @subscriptions { not subscription.is_reserved } { result == 0 }
-
-  frame_size = header_size + size
-  var total = 0
-  for _, subscription in @subscriptions {
-    if subscription.is_reserved and subscription.topic == topic {
-      add(edit total, frame_size + subscription.output.bytes.size)
-    }
-  }
-
-  for _, link in @links {
-    prove if link.reserved.lanes.first() is some(lane) {
-      link.topic_of(lane.subscriber) is not none and @subscriptions[lane.subscriber].is_reserved
-    }
-
-    for lane in link.reserved.lanes { add(edit total, lane.unsent_size) }
-    add(edit total, @memory_for_bursts(link.reserved.lanes, topic, frame_size))
-  }
-
-  total
-}
-
-// What a link's lanes need besides their copies, if any has slack. Its bursts pile up in its own
-// queue, and hold up the others. Each pile may end up in an output that has room for twice as much,
-// and a queue may double to take one more message, which costs far more than a small frame does.
-fn Broker.memory_for_bursts(self, lanes: [Lane], topic: Str, frame_size: Size) -> Int {
-  claim if every lane in lanes { lane.declaration.slack == 0 } { result == 0 }
-
-  if lanes.all(lane => lane.declaration.slack == 0) { return 0 }
-
-  var total = 0
-  for lane in lanes {
-    if lane.queue.is_empty() { continue }
-    if lane.topic == topic {
-      add(edit total, lane.unsent_size)
-      add(edit total, frame_size + lane.queue.size * queue_entry_size)
-    } else {
-      if lane.queue.size > 1 { add(edit total, lane.unsent_size) }
-      holder = @subscriptions.get(lane.subscriber) else panic("a lane has a subscription")
-      add(edit total, holder.output.bytes.size)
-    }
-  }
-
-  total
-}
-
-// At least as much for any message, with no search. This covers each subscriber's fullest backlog
-// or burst, and two outputs, unless they've grown while the broker was too busy to write them.
-pub fn Broker.memory_to_publish_anything(self) -> Int { @subscriptions.size * (3 << 20) }
-
-// What the copies would take, if every reservation were sent one largest message at once.
-pub fn Broker.memory_for_largest_messages(self) -> Size {
-  var total = 0
-  for _, link in @links {
-    for lane in link.reserved.lanes { add(edit total, lane.declaration.largest_frame()) }
-  }
-
-  Size.of(total) else panic("the lanes are all in memory")
-}
-
-// The most that the copies of any one message would take, if `topic` had one more reservation.
-fn most_copies(links: Map<Text, Link>, topic: Str, frame_size: Int) -> Int {
-  var by_topic = Map<Text, Int>(), most = frame_size
-  by_topic[topic] = frame_size
-  for _, link in links {
-    for lane in link.reserved.lanes {
-      edit total = by_topic.get_or_insert(lane.topic, 0)
-      add(edit total, lane.declaration.largest_frame())
-      most = max(most, total)
-    }
-  }
-
-  most
-}
-
-// Whether, with one more reservation, an idle broker could still accept any topic's largest
-// message. It doesn't go by the memory in use, so that an offer stays good while messages flow.
-fn Broker.has_memory_to_reserve(self, topic: Str, frame_size: Int, limit: Size) -> Bool {
-  copies = most_copies(@links, topic, frame_size)
-  connections = i128(@topics.size + @subscriptions.size + 1) * connection_size
-  copies <= limit / 100 * 30 and connections + copies <= limit / 100 * 70
 }
 
 fn count_unreserved(links: Map<Text, Link>, subscriptions: Subscriptions) -> Int {

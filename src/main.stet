@@ -6,7 +6,7 @@ import net
 import tasks
 import server/listener
 import ./broker { Broker, Hub }
-import ./half_sent { HalfSent, Payloads }
+import ./memory/half_sent { HalfSent, Payloads }
 import ./link { LinkSetting }
 import ./shutdown
 import ./talk

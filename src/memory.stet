@@ -3,7 +3,7 @@ import net
 import runtime
 import server/config
 import ./broker { Hub }
-import ./half_sent { HalfSent, Hold }
+import ./memory/half_sent { HalfSent, Hold }
 import ./terms { PayloadSize }
 
 data Usage {

@@ -1,6 +1,6 @@
 // Counts the payloads that have begun to arrive. The runtime's count of the memory in use is a
 // sample, and a thousand payloads can begin between two samples.
-import ./terms { PayloadSize }
+import ../terms { PayloadSize }
 
 pub shared port HalfSent = Payloads { total, add, remove }
 

@@ -6,11 +6,12 @@ import tasks
 import ./demand
 import ./lane { Lane, queue_entry_size }
 import ./link { Link, LinkSetting, subscribers_differ }
+import ./memory/budget
 import ./protocol
 import ./schedule { Schedule }
 import ./terms {
   Declaration, Delivery, Frame, Name, Payload, PayloadSize, Span, Start, SubscriberId, Tick,
-  bytes_for, header_size, is_one_each, total_size,
+  bytes_for, header_size, is_one_each, max_burst_size, max_capacity, total_size,
 }
 import ./topic { Topic, Violation }
 import ./unreserved { backlog }

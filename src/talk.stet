@@ -150,8 +150,8 @@ fn publish(topic: Str, payload: Payload) -> Text {
   claim result.starts_with("ok") == (Hub.publish(topic, payload, _) returned :accepted(_))
   claim Hub.publish.calls.size <= 1
 
-  allowance = memory.unreserved_allowance(topic, payload.size) else return "refused full\n"
-  match Hub.publish(topic, payload, allowance) {
+  budget = memory.budget_if_message_fits(topic, payload.size) else return "refused full\n"
+  match Hub.publish(topic, payload, budget.unreserved_allowance()) {
     :accepted(tick) => "ok {tick}\n"
     :refused(:too_large) => "refused too_large\n"
     :refused(:too_soon(allowed_at)) => "refused too_soon {allowed_at}\n"

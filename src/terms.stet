@@ -10,7 +10,7 @@ pub const header_size = 12
 pub const max_frame_size = header_size + max_payload_size
 
 // The most bytes of frames that a topic may publish at once.
-const max_burst_size = 256 << 10
+pub const max_burst_size = 256 << 10
 
 const name_characters =
   ascii_set_where(c => c is 'a'..='z' | 'A'..='Z' | '0'..='9' | '.' | '_' | '-' | '/')

@@ -1,8 +1,5 @@
-// Counts the memory that the broker's reservations will need.
+// Counts the memory that the broker's reservations will need. budget.stet has the rules.
 part of broker
-
-// A little more than the most that a connection was seen to take, with its topic's kept message.
-const connection_size = 24 << 10
 
 // About the most that the broker can grow for reserved subscribers, if it accepts one more message.
 // Each gets a copy of it, and the output of one that's behind may double to make room for that.
@@ -55,9 +52,16 @@ fn Broker.memory_for_bursts(self, lanes: [Lane], topic: Str, frame_size: Size) -
   total
 }
 
-// At least as much for any message, with no search. This covers each subscriber's fullest backlog
-// or burst, and two outputs, unless they've grown while the broker was too busy to write them.
-pub fn Broker.memory_to_publish_anything(self) -> Int { @subscriptions.size * (3 << 20) }
+// An output that's at the limit for being cut off, and has then had the widest link's tick.
+const fullest_output = max_unwritten + max_capacity
+
+// A subscriber's longest burst, its output and the output before, which it may still be writing.
+// That's rounded up to whole mebibytes.
+const most_per_subscriber = (max_burst_size + 2 * fullest_output).round_up(1 << 20)
+
+// At least as much as `memory_to_publish` for any message, with no search, unless outputs have
+// grown while the broker was too busy to write them.
+pub fn Broker.memory_to_publish_anything(self) -> Int { @subscriptions.size * most_per_subscriber }
 
 // What the copies would take, if every reservation were sent one largest message at once.
 pub fn Broker.memory_for_largest_messages(self) -> Size {
@@ -87,7 +91,6 @@ fn most_copies(links: Map<Text, Link>, topic: Str, frame_size: Int) -> Int {
 // Whether, with one more reservation, an idle broker could still accept any topic's largest
 // message. It doesn't go by the memory in use, so that an offer stays good while messages flow.
 fn Broker.has_memory_to_reserve(self, topic: Str, frame_size: Int, limit: Size) -> Bool {
-  copies = most_copies(@links, topic, frame_size)
-  connections = i128(@topics.size + @subscriptions.size + 1) * connection_size
-  copies <= limit / 100 * 30 and connections + copies <= limit / 100 * 70
+  clients = @topics.size + @subscriptions.size + 1
+  budget.fits_idle_broker(most_copies(@links, topic, frame_size), clients, limit)
 }

@@ -36,6 +36,8 @@ test "messages that pile up beside slack need memory for their queues and output
   expect broker.memory_to_publish("strain", 88) == 130 + 2 * 170
 }
 
+expect most_per_subscriber == 3 << 20
+
 test "the quick estimate covers the longest burst, behind the fullest output" {
   var broker = Broker.new([LinkSetting { name: "cable", capacity: 1_000_000 }])
   _ = broker.declare("ping", Declaration { largest: 0, interval: 1, slack: 21_844 })

@@ -2,12 +2,12 @@
 import net
 import tasks
 import server/listener { Connection }
-import ./broker { Hub, Refusal }
+import ./broker { Hub, PublishReply, Refusal, SubscribeReply }
 import ./memory
 import ./payload
 import ./protocol
 import ./stream { Subscriber }
-import ./terms { Declaration, Name, Payload, PayloadSize }
+import ./terms { Declaration, Name, Payload, PayloadSize, Span, Start }
 import ./turns { Refusals, Turns }
 
 pub const options: listener.Options = listener.Options {
@@ -32,36 +32,28 @@ pub fn handle_connection(edit connection: Connection, tick_length: Duration) {
       :clock => connection.send("ok {Hub.current_tick()} {tick_length.micros()}\n")
       :declare(topic, declaration) => {
         if publisher is not none { return connection.send("bad\n") }
-        publisher = declare(edit connection, topic, declaration)
+        publisher = answer_declare(edit connection, topic, declaration)
       }
       :publish(size) => {
         edit sender = publisher else return connection.send("bad\n")
-        reply = receive_message(edit connection, sender.topic, size)
-        connection.send(reply)
-        if not reply.starts_with("ok") and sender.refusals.add(size, Hub.current_tick()) {
-          wait_for_turn(edit connection, sender.refusals.longest_wait(size, tick_length))
-        }
+        answer_publish(edit connection, edit sender, size, tick_length)
       }
       :subscribe(topic, link, deadline, start) => {
         if publisher is not none { return connection.send("bad\n") }
-        reply = match deadline {
-          some(ticks) => Hub.reserve(topic, link, ticks, start, memory.process_limit())
-          none => {
-            allowance = if start is :latest { memory.allowance_for_kept(topic) } else { 0 }
-            Hub.subscribe_unreserved(topic, link, start, allowance)
-          }
-        }
-
-        match reply {
+        match subscribe(topic, link, deadline, start) {
           :subscribed(id) => return stream.run(edit connection, Subscriber.new(id))
-          :refused(refusal) => connection.send("refused {describe(refusal)}\n")
+          :refused(refusal) => connection.send("refused {describe_refusal(refusal)}\n")
         }
       }
     }
   }
 }
 
-fn declare(edit connection: Connection, topic: Name, declaration: Declaration) -> Publisher? {
+fn answer_declare(
+  edit connection: Connection,
+  topic: Name,
+  declaration: Declaration,
+) -> Publisher? {
   match Hub.declare(topic, declaration) {
     :declared => {
       publisher = Publisher { topic, refusals: Refusals.new(declaration) }
@@ -82,6 +74,58 @@ fn declare(edit connection: Connection, topic: Name, declaration: Declaration) -
   none
 }
 
+// What became of a message. The broker only judges one that there's memory for.
+type Outcome = no_memory | judged(PublishReply)
+
+fn answer_publish(
+  edit connection: Connection,
+  edit publisher: Publisher,
+  size: PayloadSize,
+  tick_length: Duration,
+) {
+  // A publisher is told `ok` just when its message was accepted.
+  claim before Connection.send(_, reply) {
+    reply.starts_with("ok") == (Hub.publish returned :accepted(_))
+  }
+
+  outcome = receive_and_publish(edit connection, publisher.topic, size)
+  connection.send(reply_to_message(outcome))
+  if outcome is :judged(:accepted(_)) { return }
+
+  if publisher.refusals.add(size, Hub.current_tick()) {
+    wait_for_turn(edit connection, publisher.refusals.longest_wait(size, tick_length))
+  }
+}
+
+// The payload is freed when this returns, so a publisher doesn't hold it while it waits.
+fn receive_and_publish(edit connection: Connection, topic: Str, size: PayloadSize) -> Outcome {
+  claim if succeeds {
+    (result is :judged(:accepted(_))) == (Hub.publish(topic, _, _) returned :accepted(_))
+  }
+
+  claim before Hub.publish(name, bytes, _) {
+    name == topic and last payload.receive returned some(received) and bytes == received
+  }
+
+  claim Hub.publish.calls.size <= 1
+
+  bytes = payload.receive(edit connection, topic, size) else return :no_memory
+  budget = memory.budget_if_message_fits(topic, bytes.size) else return :no_memory
+  :judged(Hub.publish(topic, bytes, budget.unreserved_allowance()))
+}
+
+fn reply_to_message(outcome: Outcome) -> Text {
+  claim result.starts_with("ok") == (outcome is :judged(:accepted(_)))
+
+  match outcome {
+    :judged(:accepted(tick)) => "ok {tick}\n"
+    :judged(:refused(:too_large)) => "refused too_large\n"
+    :judged(:refused(:too_soon(allowed_at))) => "refused too_soon {allowed_at}\n"
+    :judged(:closing) => "refused closing\n"
+    :no_memory => "refused full\n"
+  }
+}
+
 // Its next commands stay unread meanwhile, so TCP holds it back.
 fn wait_for_turn(edit connection: Connection, longest_wait: Duration) {
   connection.flush()
@@ -90,27 +134,17 @@ fn wait_for_turn(edit connection: Connection, longest_wait: Duration) {
   if tasks.sleep(time) is not :woke { fail listener.EndReason.draining }
 }
 
-// Reads a message's payload, and returns the reply.
-fn receive_message(edit connection: Connection, topic: Str, size: PayloadSize) -> Text {
-  bytes = payload.receive(edit connection, topic, size) else return "refused full\n"
-  publish(topic, bytes)
-}
-
-fn publish(topic: Str, payload: Payload) -> Text {
-  // A publisher is told `ok` just when its message was accepted.
-  claim result.starts_with("ok") == (Hub.publish(topic, payload, _) returned :accepted(_))
-  claim Hub.publish.calls.size <= 1
-
-  budget = memory.budget_if_message_fits(topic, payload.size) else return "refused full\n"
-  match Hub.publish(topic, payload, budget.unreserved_allowance()) {
-    :accepted(tick) => "ok {tick}\n"
-    :refused(:too_large) => "refused too_large\n"
-    :refused(:too_soon(allowed_at)) => "refused too_soon {allowed_at}\n"
-    :closing => "refused closing\n"
+// A subscription with no deadline is unreserved.
+fn subscribe(topic: Name, link: Name, deadline: Span?, start: Start) -> SubscribeReply {
+  if deadline is some(ticks) {
+    return Hub.reserve(topic, link, ticks, start, memory.process_limit())
   }
+
+  allowance = if start is :latest { memory.allowance_for_kept(topic) } else { 0 }
+  Hub.subscribe_unreserved(topic, link, start, allowance)
 }
 
-fn describe(refusal: Refusal) -> Text {
+fn describe_refusal(refusal: Refusal) -> Text {
   match refusal {
     :unknown_topic => "unknown_topic"
     :unknown_link => "unknown_link"

@@ -21,16 +21,11 @@ import ./unreserved { backlog }
 const max_lanes_per_link = 1000
 const max_feeds_per_link = 1000
 
-// A subscriber that leaves more than this unread, beyond what TCP holds, is cut off, once the
-// broker has waited `max_wait` for it.
-const max_unwritten = 256 << 10
-const max_wait = 100ms
-
 const output_added = tasks.Notify.new()
 
 pub shared port Hub = Broker {
   current_tick,
-  is_reserved,
+  is_topic_reserved,
   count_waiting,
   tick,
   declare,
@@ -213,7 +208,7 @@ pub fn Broker.new(settings: [LinkSetting]) -> Broker {
 
 pub fn Broker.current_tick(self) -> Tick { @now }
 
-pub fn Broker.is_reserved(self, topic: Str) -> Bool {
+pub fn Broker.is_topic_reserved(self, topic: Str) -> Bool {
   @links.any((_, link) => link.reserved.lanes.any(lane => lane.topic == topic))
 }
 
@@ -374,8 +369,8 @@ fn Broker.forget_if_unused(edit self, name: Str) {
   @topics.swap_remove(name)
 }
 
-pub type Refusal = unknown_topic | unknown_link | full | no_room | too_tight(offer: Span)
-pub type SubscribeReply = subscribed(SubscriberId) | refused(Refusal)
+pub type SubscribeRefusal = unknown_topic | unknown_link | full | no_room | too_tight(offer: Span)
+pub type SubscribeReply = subscribed(SubscriberId) | refused(SubscribeRefusal)
 
 // The message from before it subscribed that a new subscriber is sent first, if there is one.
 fn Broker.kept_for(self, topic: Str, start: Start) -> Frozen<Frame>? {
@@ -410,8 +405,8 @@ pub fn Broker.reserve(
   topic: Name,
   link_name: Name,
   deadline: Span,
-  start: Start = :next,
-  memory_limit: Size = Size.largest(),
+  start: Start,
+  memory_limit: Size,
 ) -> SubscribeReply {
   claim match result {
     :subscribed(id) => @links[link_name].reserved.lanes
@@ -469,8 +464,8 @@ pub fn Broker.subscribe_unreserved(
   edit self,
   topic: Name,
   link_name: Name,
-  start: Start = :next,
-  allowance: Size = 0,
+  start: Start,
+  allowance: Size,
 ) -> SubscribeReply {
   claim @allowance_used <= max(old @allowance_used, allowance)
   claim start is :latest or @allowance_used == old @allowance_used

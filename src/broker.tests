@@ -4,6 +4,7 @@
 import random { Rng }
 import ./terms { Slack }
 
+// More memory than any test can use, as a limit or as an allowance.
 const ample: Size = 1 << 40
 const link_names: List<Name> = ["radio", "cable"]
 const topic_names: List<Name> = ["strain", "heat", "pressure", "vibration", "log"]
@@ -103,7 +104,7 @@ fn Rig.join(edit self) {
   } else {
     wish: Span = 1 + @rng.below(5)
     deadline = wish
-    @broker.reserve(topic, link, wish, start)
+    @broker.reserve(topic, link, wish, start, ample)
   }
 
   if reply is :refused(:too_tight(offer)) {
@@ -114,7 +115,7 @@ fn Rig.join(edit self) {
     }
 
     deadline = offer
-    reply = @broker.reserve(topic, link, offer, start)
+    reply = @broker.reserve(topic, link, offer, start, ample)
     expect reply is :subscribed(_)
   }
 
@@ -221,10 +222,10 @@ fn Rig.raise_alarm(edit self) {
 fn Rig.reserve_and_burst(edit self, at: Size, start: Start) {
   topic = @sensors[at].name
   var deadline: Span = 1
-  var reply = @broker.reserve(topic, "radio", deadline, start)
+  var reply = @broker.reserve(topic, "radio", deadline, start, ample)
   if reply is :refused(:too_tight(offer)) {
     deadline = offer
-    reply = @broker.reserve(topic, "radio", offer, start)
+    reply = @broker.reserve(topic, "radio", offer, start, ample)
     expect reply is :subscribed(_)
   }
 
@@ -281,15 +282,15 @@ test "a link's subscribers are limited, and unreserved ones can't crowd out the 
   var broker = Broker.new([LinkSetting { name: "cable", capacity: 100 }])
   _ = broker.declare("strain", Declaration { largest: 0, interval: 1000 })
   for _ in 0..1000 {
-    expect broker.subscribe_unreserved("strain", "cable") is :subscribed(_)
+    expect broker.subscribe_unreserved("strain", "cable", :next, allowance: 0) is :subscribed(_)
   }
 
-  expect broker.subscribe_unreserved("strain", "cable") == :refused(:full)
+  expect broker.subscribe_unreserved("strain", "cable", :next, allowance: 0) == :refused(:full)
   for _ in 0..1000 {
-    expect broker.reserve("strain", "cable", 1000) is :subscribed(_)
+    expect broker.reserve("strain", "cable", 1000, :next, ample) is :subscribed(_)
   }
 
-  expect broker.reserve("strain", "cable", 1000) == :refused(:full)
+  expect broker.reserve("strain", "cable", 1000, :next, ample) == :refused(:full)
 }
 
 fn accepted(reply: SubscribeReply) -> SubscriberId {
@@ -299,8 +300,8 @@ fn accepted(reply: SubscribeReply) -> SubscriberId {
 
 fn Broker.subscribe(edit self, topic: Name, link: Name, deadline: Span?) -> SubscriberId {
   accepted(match deadline {
-    some(ticks) => @reserve(topic, link, ticks)
-    none => @subscribe_unreserved(topic, link)
+    some(ticks) => @reserve(topic, link, ticks, :next, ample)
+    none => @subscribe_unreserved(topic, link, :next, allowance: 0)
   })
 }
 

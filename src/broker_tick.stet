@@ -157,6 +157,11 @@ spec fn Subscription.has_stopped_reading(self) -> Bool {
   @output.bytes.size > 262_144 and @waited >= 100ms
 }
 
+// A subscriber that leaves more than this unread, beyond what TCP holds, is cut off, once the
+// broker has waited `max_wait` for it.
+const max_unwritten = 256 << 10
+const max_wait = 100ms
+
 // Adds each delivery to its subscriber's output, and returns the subscribers that it cut off
 // instead.
 fn hand_over(deliveries: [Delivery], edit subscriptions: Subscriptions) -> List<SubscriberId> {

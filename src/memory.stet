@@ -27,7 +27,7 @@ pub fn allowance_for_kept(topic: Str) -> Size {
 
 // Holds memory for a payload that has yet to arrive, if there's room for it.
 pub fn hold_payload(topic: Str, size: PayloadSize) -> Hold? {
-  is_topic_reserved = Hub.is_reserved(topic)
+  is_topic_reserved = Hub.is_topic_reserved(topic)
   budget = try budget_if_message_fits(topic, size)
   HalfSent.add(topic, size, is_topic_reserved, budget.room_for_payloads(is_topic_reserved))
 }
@@ -53,7 +53,7 @@ fn draw_up_budget(topic: Str, size: PayloadSize) -> Budget {
 // Some of the payloads may be in the sample too. Other topics' have too small a share to matter.
 fn memory_in_use() -> Size {
   sample = read_size(:memory) else 0
-  to_size(i128(sample) + HalfSent.total(is_reserved: true))
+  to_size(i128(sample) + HalfSent.total(is_topic_reserved: true))
 }
 
 fn to_size(bytes: i128) -> Size { Size.of(bytes) else panic("the buffers are all in memory") }

@@ -7,7 +7,7 @@ import ./terms { Payload, PayloadSize }
 // silence.
 const max_read_size = 4096
 
-// A payload this small takes less than its connection does, so it needs no memory set aside.
+// A payload this small takes less than its connection does, so it needs no hold on memory.
 const max_small_payload_size = 1024
 
 // Returns none, and throws the payload away, if there's no memory to hold it while it arrives.

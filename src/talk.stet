@@ -2,13 +2,13 @@
 import net
 import tasks
 import server/listener { Connection }
-import ./broker { Hub, PublishReply, Refusal, SubscribeReply }
+import ./broker { Hub, PublishReply, SubscribeRefusal, SubscribeReply }
 import ./memory
 import ./payload
 import ./protocol
 import ./stream { Subscriber }
-import ./terms { Declaration, Name, Payload, PayloadSize, Span, Start }
-import ./turns { Refusals, Turns }
+import ./terms { Declaration, Name, PayloadSize, Span, Start }
+import ./turns { RefusalCounter, Turns }
 
 pub const options: listener.Options = listener.Options {
   files_per_connection: 0,
@@ -18,7 +18,7 @@ pub const options: listener.Options = listener.Options {
 }
 
 // However its connection ends, a publisher gives up its topic.
-unique type Publisher { topic: Name, refusals: Refusals } cleanup Hub.remove_publisher(topic)
+unique type Publisher { topic: Name, refusals: RefusalCounter } cleanup Hub.remove_publisher(topic)
 
 pub fn handle_connection(edit connection: Connection, tick_length: Duration) {
   var publisher: Publisher? = none
@@ -56,7 +56,7 @@ fn answer_declare(
 ) -> Publisher? {
   match Hub.declare(topic, declaration) {
     :declared => {
-      publisher = Publisher { topic, refusals: Refusals.new(declaration) }
+      publisher = Publisher { topic, refusals: RefusalCounter.new(declaration) }
 
       // Its interval may be long. TCP keepalive drops a dead one.
       connection.idle_timeout = forever
@@ -144,7 +144,7 @@ fn subscribe(topic: Name, link: Name, deadline: Span?, start: Start) -> Subscrib
   Hub.subscribe_unreserved(topic, link, start, allowance)
 }
 
-fn describe_refusal(refusal: Refusal) -> Text {
+fn describe_refusal(refusal: SubscribeRefusal) -> Text {
   match refusal {
     :unknown_topic => "unknown_topic"
     :unknown_link => "unknown_link"

@@ -8,15 +8,17 @@ fn refusals_per_turn(size: PayloadSize) -> Int { (256 << 10) / max(size, 8 << 10
 
 // A publisher may be refused as often as its declaration lets it be accepted, and a turn's worth
 // more. So one that obeys its declaration never waits, even if every message finds no memory.
-pub type Refusals {
+pub type RefusalCounter {
   declaration: Declaration,
   mark: Tick = 0,  // like a topic's, but only refusals move it
 }
 
-pub fn Refusals.new(declaration: Declaration) -> Refusals { Refusals { declaration } }
+pub fn RefusalCounter.new(declaration: Declaration) -> RefusalCounter {
+  RefusalCounter { declaration }
+}
 
 // Counts a refusal, and returns whether the publisher now has to wait for a turn.
-pub fn Refusals.add(edit self, size: PayloadSize, now: Tick) -> Bool {
+pub fn RefusalCounter.add(edit self, size: PayloadSize, now: Tick) -> Bool {
   turns_worth = refusals_per_turn(size) * @declaration.interval
   ahead = max(@mark, now) - now + @declaration.interval
   must_wait = ahead > @declaration.slack + turns_worth
@@ -27,7 +29,7 @@ pub fn Refusals.add(edit self, size: PayloadSize, now: Tick) -> Bool {
 
 // A publisher that was only held up has to be read faster than it publishes, or it would never
 // catch up. That can't be why a message is too large.
-pub fn Refusals.longest_wait(self, size: PayloadSize, tick_length: Duration) -> Duration {
+pub fn RefusalCounter.longest_wait(self, size: PayloadSize, tick_length: Duration) -> Duration {
   if size > @declaration.largest { return forever }
   tick_length * (refusals_per_turn(size) * @declaration.interval) / 2
 }

@@ -5,14 +5,14 @@ test "a publisher that obeys its declaration never waits, however many messages 
 ) {
   (interval, slack) = each((1, 0), (10, 3), (1, 21_844), (1000, 31_000))
   var rng = random.new(seed)
-  var refusals = Refusals.new(Declaration { largest: 65_536, interval, slack })
+  var refusals = RefusalCounter.new(Declaration { largest: 65_536, interval, slack })
   for tick in List.filled_by(200, place => place * interval + rng.below(slack + 1)).sorted() {
     expect not refusals.add(rng.below(65_537), tick)
   }
 }
 
 test "silence earns 32 refusals or 256 KiB of them, and so does each turn" {
-  var refusals = Refusals.new(Declaration { largest: 8, interval: each(1, 1000) })
+  var refusals = RefusalCounter.new(Declaration { largest: 8, interval: each(1, 1000) })
   (size, per_turn) = each((0, 32), (8192, 32), (65_536, 4))
   for now in [0, 1_000_000] {
     for count in 1..=100 {
@@ -22,7 +22,7 @@ test "silence earns 32 refusals or 256 KiB of them, and so does each turn" {
 }
 
 test "turns are 2 ms apart, and a publisher that may only be behind waits 16 intervals at most" {
-  refusals = Refusals.new(Declaration { largest: 8, interval: 1 })
+  refusals = RefusalCounter.new(Declaration { largest: 8, interval: 1 })
   now = Clock.monotonic()
   var line = Line.new()
   for place in 0..100 {

@@ -1,4 +1,4 @@
-// The traffic of one link that was promised nothing, and takes turns in the room that's left over.
+// The traffic of one link that was promised nothing, and is given the spare room in rotation.
 
 import ./terms { Delivery, Frame, Name, SubscriberId, total_size }
 
@@ -10,7 +10,7 @@ pub spec fn Feed.has_terms_of(self, other: Feed) -> Bool {
   @subscriber == other.subscriber and @topic == other.topic
 }
 
-// The feed whose turn is next comes first.
+// The feed that's next in the rotation comes first.
 pub type Unreserved { pub readonly feeds: List<Feed> = [] }
   claim every later in 0..@feeds.size {
     every earlier in 0..later { @feeds[earlier].subscriber != @feeds[later].subscriber }
@@ -84,8 +84,8 @@ spec fn Feed.has_sent(self, delivery: Delivery, before: Feed) -> Bool {
     and delivery.bytes + @unsent == before.unsent
 }
 
-// The feeds at the front of the line have each had a delivery, and are now at the back.
-pub spec fn has_taken_turns(before: [Feed], deliveries: [Delivery], after: [Feed]) -> Bool {
+// The feeds that were at the front have each had a delivery, and are now at the back.
+pub spec fn has_rotated(before: [Feed], deliveries: [Delivery], after: [Feed]) -> Bool {
   served = deliveries.size
   served <= before.size == after.size and every at, was in before {
     if at < served {
@@ -96,10 +96,10 @@ pub spec fn has_taken_turns(before: [Feed], deliveries: [Delivery], after: [Feed
   }
 }
 
-// Each feed in turn takes all of the room that it can use, and then goes to the back of the line.
+// The feed at the front takes all of the room that it can use, and then goes to the back.
 pub fn Unreserved.send(edit self, room: Size) -> List<Delivery> {
   claim total_size(result) == min(room, backlog(old @feeds))
-  claim has_taken_turns(old @feeds, result, @feeds)
+  claim has_rotated(old @feeds, result, @feeds)
   claim backlog(@feeds) == backlog(old @feeds) - total_size(result)
 
   var deliveries = List<Delivery>(), left = room, served: Size = 0
@@ -107,7 +107,7 @@ pub fn Unreserved.send(edit self, room: Size) -> List<Delivery> {
     invariant total_size(deliveries) == room - left == min(room, backlog((old @feeds)[..served]))
     invariant deliveries.size == served <= @feeds.size == old @feeds.size
 
-    // The line keeps its order until the loop is over.
+    // The feeds keep their order until the loop is over.
     invariant every at, was in old @feeds {
       if at < served { @feeds[at].has_sent(deliveries[at], was) } else { @feeds[at] == was }
     }
@@ -121,8 +121,8 @@ pub fn Unreserved.send(edit self, room: Size) -> List<Delivery> {
     served += 1
   }
 
-  var line = @feeds.split_off(served)
-  line.append(replace(edit @feeds, []))
-  @feeds = line
+  var rotated = @feeds.split_off(served)
+  rotated.append(replace(edit @feeds, []))
+  @feeds = rotated
   deliveries
 }

@@ -13,7 +13,7 @@ fn Unreserved.shares(edit self, room: Size) -> List<(Int, Int)> {
     .map(delivery => (Int(delivery.subscriber), delivery.bytes.size))
 }
 
-test "a bulky feed takes turns with a light one, and a full tick costs nobody a turn" {
+test "a bulky feed alternates with a light one, and a full tick costs nobody their place" {
   var unreserved = Unreserved.new()
   unreserved.add(SubscriberId(1), "log")
   unreserved.add(SubscriberId(2), "note")

@@ -53,7 +53,7 @@ test "unreserved subscribers make no difference to the memory that a message nee
   var quiet = Broker.new(link_names.map(name => LinkSetting { name, capacity: 200 }))
   for topic in topic_names {
     _ = quiet.declare(topic, Declaration { largest: 88, interval: 1 })
-    _ = quiet.reserve(topic, link_names[rng.below(link_names.size)], 5)
+    _ = quiet.reserve(topic, link_names[rng.below(link_names.size)], 5, :next, ample)
   }
 
   var busy = copy quiet

@@ -9,7 +9,10 @@ import settings
 import streams
 import tasks
 import unix { SignalKind }
-import /test/client { largest, frame, open, start_broker, stop_broker, tick_of, with_broker }
+import /test/client {
+  largest, filler, frame, messages, open, open_many, pattern, send_signal, start_broker,
+  stop_broker, tick_of, with_broker,
+}
 
 const time_to_connect = 3s
 const picture_size = 65_524
@@ -22,12 +25,13 @@ fn Run.new(port: net.Port, length: Duration) -> Run {
 
 fn sleep_until(time: MonotonicTime) { _ = tasks.sleep(time - Clock.monotonic()) }
 
+fn publish_command(size: Size) -> Text { messages(1, filler(size)).utf8_lossy() }
+
 // Each flooder writes `command` over and over, as fast as TCP takes it, and reads its replies.
-data Flood { count: Size, terms: Text = "8 100", command: Text = "publish 1\nx\n" }
+data Flood { count: Size, terms: Text = "8 100", command: Text = publish_command(1) }
 
 fn Flood.run(self, run: Run, delay: Duration = 0s) {
-  var flooders = List<net.Conn>()
-  for number in 0..@count { flooders.push(open(run.port, "declare f{number} {@terms}")) }
+  flooders = open_many(run.port, @count, number => "declare f{number} {@terms}")
 
   commands = @command.repeat((64 << 10).ceil_div(@command.size))
   sleep_until(run.start + delay)
@@ -72,16 +76,13 @@ data Reply { text: Text, delay: Duration }
 // Returns the replies, having checked that each reader got every message that was told `ok`.
 fn Camera.run(self, run: Run) -> List<Reply> {
   connection = open(run.port, "declare {@topic} {@size} {@terms}")
-  var readers = List<net.Conn>()
-  for _ in 0..@reader_count {
-    readers.push(open(run.port, "subscribe {@topic} cable {@deadline}"))
-  }
+  readers = open_many(run.port, @reader_count, _ => "subscribe {@topic} cable {@deadline}")
 
-  picture = List.filled_by(@size, i => u8(i % 251))
+  picture = pattern(@size)
   times = List.filled_by(@count, at => run.start + @period * at)
   (replies, _, streams_of_ticks) = tasks.all(
-    () => read_replies(connection, times),
-    () => send_at(connection, times, concat(["publish {@size}\n", picture, "\n"])),
+    () => read_timed_replies(connection, times),
+    () => send_at(connection, times, messages(1, picture)),
     () => tasks.map(readers, reader => read_frames(reader, picture, run.start + run.length + 2s)),
   )
 
@@ -99,7 +100,7 @@ fn send_at(connection: net.Conn, times: [MonotonicTime], message: [u8]) {
   }
 }
 
-fn read_replies(connection: net.Conn, sent_at: [MonotonicTime]) -> List<Reply> {
+fn read_timed_replies(connection: net.Conn, sent_at: [MonotonicTime]) -> List<Reply> {
   var lines = streams.LineReader.new(256), replies = List<Reply>()
   for time in sent_at {
     if not connection.next_line(edit lines) { panic("a publisher lost its connection") }
@@ -197,7 +198,7 @@ fn interrupt(server: exec.Child, start: MonotonicTime, end: MonotonicTime) {
   sleep_until(start)
   while Clock.monotonic() < end {
     for (signal, time) in [(SignalKind.stop, 3ms), (SignalKind.cont, 500us)] {
-      if Exec.signal(server, signal, false) is not :done { panic("the broker has gone") }
+      send_signal(server, signal)
       if tasks.sleep(time) is not :woke { return }
     }
   }
@@ -223,7 +224,7 @@ fn check_stalled_reader_goes(port: net.Port) {
 
 fn main() {
   port = settings.port("PORT") else panic("PORT isn't set")
-  large = "publish {largest}\n{"x".repeat(largest)}\n"
+  large = publish_command(largest)
   for flood in [
     Flood { count: 500 },
     Flood { count: 1000 },

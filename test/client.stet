@@ -24,11 +24,47 @@ pub fn ask(connection: net.Conn, request: [u8]) -> Text {
   reply.utf8_lossy().trim()
 }
 
+pub fn connect(port: net.Port) -> net.Conn { net.connect("127.0.0.1", port) }
+
+// Connects and sends a command, which has to get `ok`.
 pub fn open(port: net.Port, command: Str) -> net.Conn {
-  connection = net.connect("127.0.0.1", port)
+  connection = connect(port)
   reply = ask(connection, "{command}\n")
   if reply != "ok" { panic("`{command}` got `{reply}`") }
   connection
+}
+
+// `command` is given each connection's number.
+pub fn open_many(port: net.Port, count: Size, command: fn(Int) -> Text) -> List<net.Conn> {
+  List.filled_by(count, number => open(port, command(number)))
+}
+
+// Gives each of the topics log0, log1 and so on one subscriber, or none if there's no
+// `subscription`.
+pub fn subscribe_to_logs(port: net.Port, count: Size, subscription: Str?) -> List<net.Conn> {
+  terms = subscription else return []
+  open_many(port, count, number => "subscribe log{number} {terms}")
+}
+
+pub data Topic { publisher: net.Conn, readers: List<net.Conn>, accepted_at: List<Int> = [] }
+
+// `terms` and `subscription` are what follows the topic's name in each command.
+pub fn Topic.open(
+  port: net.Port,
+  name: Str,
+  terms: Str,
+  reader_count: Size,
+  subscription: Str,
+) -> Topic {
+  Topic {
+    publisher: open(port, "declare {name} {terms}"),
+    readers: open_many(port, reader_count, _ => "subscribe {name} {subscription}"),
+  }
+}
+
+// Every reader has to get each message that was accepted.
+pub fn Topic.check_readers(self, payload: [u8]) {
+  for reader in @readers { check_frames(reader, @accepted_at, payload) }
 }
 
 pub fn wait_for_next_tick(connection: net.Conn) {
@@ -42,8 +78,23 @@ pub fn wait_until_tick(connection: net.Conn, tick: Int) {
   while tick_of(ask(connection, "clock\n").cut_last(' ').0) < tick {}
 }
 
-pub fn try_publish(connection: net.Conn, payload: [u8]) -> Text {
-  ask(connection, concat(["publish {payload.size}\n", payload, "\n"]))
+pub fn filler(size: Size) -> List<u8> { List.filled(size, u8('x')) }
+
+// Unlike a filler, this shows if its bytes are moved.
+pub fn pattern(size: Size) -> List<u8> { List.filled_by(size, i => u8(i % 251)) }
+
+// The bytes that publish a payload `count` times.
+pub fn messages(count: Size, payload: [u8]) -> List<u8> {
+  List.filled(count, concat(["publish {payload.size}\n", payload, "\n"])).join([])
+}
+
+// Returns the tick in which the message was accepted, or none if there was no memory for it.
+pub fn try_publish(connection: net.Conn, payload: [u8]) -> Int? {
+  tick_unless_full(ask(connection, messages(1, payload)))
+}
+
+fn tick_unless_full(reply: Str) -> Int? {
+  if reply == "refused full" { none } else { tick_of(reply) }
 }
 
 pub fn tick_of(reply: Str) -> Int {
@@ -52,7 +103,29 @@ pub fn tick_of(reply: Str) -> Int {
 
 // Returns the tick in which the message was accepted.
 pub fn publish(connection: net.Conn, payload: [u8]) -> Int {
-  tick_of(try_publish(connection, payload))
+  tick_of(ask(connection, messages(1, payload)))
+}
+
+// Sends `count` messages without waiting, and then reads their replies.
+pub fn publish_burst(connection: net.Conn, count: Size, payload: [u8]) -> List<Int> {
+  connection.add(messages(count, payload))
+  read_accepted_ticks(connection, count)
+}
+
+// Reads `count` replies, and returns the tick of each message that there was memory for. The
+// connection has to go on working.
+pub fn read_accepted_ticks(publisher: net.Conn, count: Size) -> List<Int> {
+  var replies = List<u8>()
+  while replies.count(byte => byte == '\n') < count { replies.extend(read_bytes(publisher, 1)) }
+
+  lines = replies.utf8_lossy().lines()
+  if lines.size != count { panic("a publisher is out of step") }
+  check_answers_clock(publisher)
+  lines.filter_map(reply => tick_unless_full(reply))
+}
+
+pub fn check_answers_clock(connection: net.Conn) {
+  if not ask(connection, "clock\n").starts_with("ok ") { panic("`clock` got the wrong reply") }
 }
 
 pub fn frame(sequence: Int, tick: Int, payload: [u8]) -> List<u8> {

@@ -2,14 +2,10 @@
 // broker.
 import net
 import settings
-import streams
 import tasks
 import ./client {
-  largest, ask, check_frames, open, publish, tick_of, try_publish, wait_until_tick, with_broker,
-}
-
-fn check_log_reply(reply: Str) {
-  if reply != "refused full" { _ = tick_of(reply) }
+  Topic, largest, check_frames, filler, messages, open, open_many, publish, read_accepted_ticks,
+  subscribe_to_logs, try_publish, wait_until_tick, with_broker,
 }
 
 fn check_still_open(connection: net.Conn) {
@@ -20,86 +16,61 @@ fn check_still_open(connection: net.Conn) {
 fn check_steady_logs_refuse_no_sensor(port: net.Port) {
   rig = open(port, "declare strain 8 5")
   desk = open(port, "subscribe strain radio 1")
-  var loggers = List<net.Conn>(), archives = List<net.Conn>()
-  for number in 0..500 {
-    loggers.push(open(port, "declare log{number} {largest} 50"))
-    archives.push(open(port, "subscribe log{number} radio"))
-  }
+  logs = List.filled_by(500, number => Topic.open(port, "log{number}", "{largest} 50", 1, "radio"))
 
-  page = List.filled(largest, u8('x'))
+  page = filler(largest)
   var accepted_at = List<Int>()
   for tenth in 0..100 {
     end = Clock.monotonic() + 100ms
     accepted_at.push(publish(rig, "x"))
-    for logger in loggers[tenth % 10 * 50..][..50] { check_log_reply(try_publish(logger, page)) }
+    for log in logs[tenth % 10 * 50..][..50] { _ = try_publish(log.publisher, page) }
 
     if tasks.sleep(end - Clock.monotonic()) is not :woke { return }
     wait_until_tick(rig, accepted_at[tenth] + 5)
   }
 
   check_frames(desk, accepted_at, "x")
-  for archive in archives { check_still_open(archive) }
+  for log in logs { check_still_open(log.readers[0]) }
 }
 
 // The video needs nearly all of the memory that reservations may have.
 fn check_logs_leave_room(port: net.Port, size: Size, logger_count: Size, archive_link: Str?) {
   camera = open(port, "declare video {largest} 1000")
-  var screens = List<net.Conn>()
-  for _ in 0..300 { screens.push(open(port, "subscribe video cable 1000")) }
+  screens = open_many(port, 300, _ => "subscribe video cable 1000")
 
-  var loggers = List<net.Conn>(), archives = List<net.Conn>()
-  for number in 0..logger_count {
-    loggers.push(open(port, "declare log{number} {size} 1 2"))
-    if archive_link is some(link) { archives.push(open(port, "subscribe log{number} {link}")) }
-  }
+  loggers = open_many(port, logger_count, number => "declare log{number} {size} 1 2")
+  archives = subscribe_to_logs(port, logger_count, archive_link)
 
-  page = List.filled(size, u8('x'))
+  page = filler(size)
   for _ in 0..3 {
     for logger in loggers { _ = publish(logger, page) }
   }
 
   _ = tasks.sleep(30ms)  // The broker goes by a sample of its memory.
-  picture = List.filled(largest, u8('x'))
+  picture = filler(largest)
   accepted_at = [publish(camera, picture)]
   for screen in screens { check_frames(screen, accepted_at, picture) }
   for archive in archives { check_still_open(archive) }
 }
 
-// The publishers take turns to write 16 KiB, as they would on a shared network.
-fn write_in_turns(publishers: [net.Conn], bytes: [u8]) {
+// The publishers write 16 KiB each, round and round, as they would on a shared network.
+fn write_interleaved(publishers: [net.Conn], bytes: [u8]) {
   for piece in bytes.chunks(16 << 10) {
     for publisher in publishers { publisher.add(piece) }
   }
 }
 
-fn messages(count: Size, payload: [u8]) -> List<u8> {
-  List.filled(count, concat(["publish {payload.size}\n", payload, "\n"])).join([])
-}
-
-// Returns the tick of each message that there was memory for. The connection has to go on working.
-fn read_replies(publisher: net.Conn, count: Size) -> List<Int> {
-  var lines = streams.LineReader.new(256), accepted_at = List<Int>()
-  for _ in 0..count {
-    if not publisher.next_line(edit lines) { panic("a publisher lost its connection") }
-    if lines.line() != "refused full" { accepted_at.push(tick_of(lines.line().utf8_lossy())) }
-  }
-
-  if not ask(publisher, "clock\n").starts_with("ok ") { panic("a publisher is out of step") }
-  accepted_at
-}
-
 fn check_bursts_reset_nobody(port: net.Port) {
   rig = open(port, "declare strain 488 10 30")
   desk = open(port, "subscribe strain radio 20")
-  var loggers = List<net.Conn>()
-  for number in 0..1000 { loggers.push(open(port, "declare log{number} 65524 10 30")) }
+  loggers = open_many(port, 1000, number => "declare log{number} 65524 10 30")
 
-  sample = List.filled(488, u8('x'))
+  sample = filler(488)
   var accepted_at = List<Int>()
   for _ in 0..4 { accepted_at.push(publish(rig, sample)) }
 
-  write_in_turns(loggers, messages(4, List.filled(65_524, u8('x'))))
-  for logger in loggers { _ = read_replies(logger, 4) }
+  write_interleaved(loggers, messages(4, filler(65_524)))
+  for logger in loggers { _ = read_accepted_ticks(logger, 4) }
   check_frames(desk, accepted_at, sample)
 }
 
@@ -109,25 +80,21 @@ data Crowd { count: Size, size: Size, slack: Int, subscription: Text? }
 fn check_half_sent_messages_harm_nobody(port: net.Port, crowd: Crowd) {
   rig = open(port, "declare wave 20000 1")
   desk = open(port, "subscribe wave cable 1000")
-  var publishers = List<net.Conn>(), readers = List<net.Conn>()
-  for number in 0..crowd.count {
-    publishers.push(open(port, "declare log{number} {crowd.size} 1000 {crowd.slack}"))
-    if crowd.subscription is some(terms) {
-      readers.push(open(port, "subscribe log{number} {terms}"))
-    }
-  }
+  terms = "{crowd.size} 1000 {crowd.slack}"
+  publishers = open_many(port, crowd.count, number => "declare log{number} {terms}")
+  readers = subscribe_to_logs(port, crowd.count, crowd.subscription)
 
-  page = List.filled(crowd.size, u8('x'))
+  page = filler(crowd.size)
   message = messages(1, page)
-  write_in_turns(publishers, message[..message.size - 100])
+  write_interleaved(publishers, message[..message.size - 100])
   _ = tasks.sleep(100ms)
 
   // A large payload shares its room with other reserved topics', but never with logs.
-  wave = List.filled(if crowd.subscription == "cable 1000" { 1024 } else { 20_000 }, u8('x'))
+  wave = filler(if crowd.subscription == "cable 1000" { 1024 } else { 20_000 })
   check_frames(desk, [publish(rig, wave)], wave)
 
-  write_in_turns(publishers, message[message.size - 100..])
-  accepted_at = publishers.map(publisher => read_replies(publisher, 1))
+  write_interleaved(publishers, message[message.size - 100..])
+  accepted_at = publishers.map(publisher => read_accepted_ticks(publisher, 1))
   if accepted_at.sum(ticks => ticks.size) < 50 { panic("a message that fitted was refused") }
   for at, reader in readers {
     if crowd.subscription == "cable" {
@@ -140,15 +107,12 @@ fn check_half_sent_messages_harm_nobody(port: net.Port, crowd: Crowd) {
 
 // Each round's half-sent payloads are more than there's room for, so none may be left over.
 fn check_abandoned_payloads_are_forgotten(port: net.Port) {
-  page = List.filled(largest, u8('x'))
+  page = filler(largest)
   for round in 0..3 {
-    var loggers = List<net.Conn>()
-    for number in 0..200 {
-      loggers.push(open(port, "declare log{round}-{number} {largest} 1"))
-    }
+    loggers = open_many(port, 200, number => "declare log{round}-{number} {largest} 1")
 
     _ = publish(loggers[0], page)
-    write_in_turns(loggers, messages(1, page)[..100])
+    write_interleaved(loggers, messages(1, page)[..100])
     for logger in loggers { Net.shutdown(logger) }
     for logger in loggers {
       if logger.next() is not none { panic("half a message got a reply") }

@@ -3,7 +3,8 @@ import net
 import settings
 import tasks
 import ./client {
-  largest, ask, check_first_frame, frame, open, publish, read_bytes, wait_until_tick, with_broker,
+  largest, ask, check_first_frame, connect, filler, frame, open, open_many, pattern, publish,
+  read_bytes, wait_until_tick, with_broker,
 }
 
 const links = "--link cable=1000000 --link radio=2000"
@@ -14,7 +15,7 @@ data Applicants { accepted: List<net.Conn> = [], refused: List<net.Conn> = [] }
 fn apply(port: net.Port, count: Size, command: Str) -> Applicants {
   var applicants = Applicants {}
   for _ in 0..count {
-    connection = net.connect("127.0.0.1", port)
+    connection = connect(port)
     match ask(connection, "{command}\n") {
       "ok" => applicants.accepted.push(connection)
       "refused full" => applicants.refused.push(connection)
@@ -34,7 +35,7 @@ fn check_later_reservations_leave_room(port: net.Port, fewest_accepted: Size) {
     panic("a deadline was offered that there's no memory for")
   }
 
-  picture = List.filled_by(largest, i => u8(i % 251))
+  picture = pattern(largest)
   for sequence in 0..5 {
     tick = publish(camera, picture)
     expected = frame(sequence, tick, picture)
@@ -52,12 +53,11 @@ fn check_later_reservations_leave_room(port: net.Port, fewest_accepted: Size) {
 
 fn check_limit_covers_all_links(port: net.Port) {
   camera = open(port, "declare video {largest} 1000")
-  var screens = List<net.Conn>()
-  for at in 0..307 {
-    screens.push(open(port, "subscribe video {if at < 200 { "a" } else { "b" }} 1000"))
-  }
+  screens = open_many(port, 307, number => {
+    if number < 200 { "subscribe video a 1000" } else { "subscribe video b 1000" }
+  })
 
-  late = net.connect("127.0.0.1", port)
+  late = connect(port)
   for link in ["a", "b"] {
     if ask(late, "subscribe video {link} 1000\n") != "refused full" {
       panic("a topic has too many reservations")
@@ -66,7 +66,7 @@ fn check_limit_covers_all_links(port: net.Port) {
 
   if ask(late, "subscribe video b\n") != "ok" { panic("an unreserved subscriber was refused") }
 
-  picture = List.filled_by(largest, i => u8(i % 251))
+  picture = pattern(largest)
   tick = publish(camera, picture)
   for screen in screens { check_first_frame(screen, tick, picture) }
 }
@@ -74,11 +74,8 @@ fn check_limit_covers_all_links(port: net.Port) {
 // Publishers that have each held a message, and smaller reservations, take all the room that's
 // left.
 fn check_fullest_broker_leaves_room(port: net.Port, rig_count: Size) {
-  page = List.filled(1024, u8('x'))
-  var rigs = List<net.Conn>()
-  for number in 0..rig_count {
-    rigs.push(open(port, "declare rig{number} 1024 100000 300000"))
-  }
+  page = filler(1024)
+  rigs = open_many(port, rig_count, number => "declare rig{number} 1024 100000 300000")
 
   for rig in rigs {
     for _ in 0..4 { _ = publish(rig, page) }
@@ -93,7 +90,7 @@ fn check_fullest_broker_leaves_room(port: net.Port, rig_count: Size) {
   // The promise is about an idle broker, and a connection keeps its buffer for a second of silence.
   _ = tasks.sleep(1500ms)
 
-  picture = List.filled(largest, u8('x'))
+  picture = filler(largest)
   tick = publish(camera, picture)
   for screen in screens.accepted { check_first_frame(screen, tick, picture) }
   if latecomers.accepted.any(desk => Net.peek(desk) is not :quiet) { panic("a desk was disturbed") }

@@ -5,20 +5,20 @@ import net
 import settings
 import tasks
 import ./client {
-  header_size, largest, ask, check_first_frame, check_frames, frame, open, publish, read_bytes,
-  launch_broker, send_signal, start_broker, stop_broker, tick_of, try_publish, wait_for_next_tick,
-  with_broker,
+  Topic, header_size, largest, ask, check_answers_clock, check_first_frame, check_frames, connect,
+  filler, frame, launch_broker, messages, open, open_many, pattern, publish, publish_burst,
+  read_accepted_ticks, read_bytes, send_signal, start_broker, stop_broker, try_publish,
+  wait_for_next_tick, with_broker,
 }
 
 fn check_fullest_link(port: net.Port) {
   camera = open(port, "declare video {largest} 1000")
-  var desks = List<net.Conn>()
-  for _ in 0..1000 { desks.push(open(port, "subscribe video cable 66")) }
+  desks = open_many(port, 1000, _ => "subscribe video cable 66")
 
-  extra = net.connect("127.0.0.1", port)
+  extra = connect(port)
   if ask(extra, "subscribe video cable 1000\n") != "refused full" { panic("too many lanes") }
 
-  payload = List.filled_by(largest, i => u8(i % 251))
+  payload = pattern(largest)
   tick = publish(camera, payload)
   for desk in desks { check_first_frame(desk, tick, payload) }
 }
@@ -28,7 +28,7 @@ fn check_narrow_link_is_paced(port: net.Port) {
   archive = open(port, "subscribe log radio")
 
   // At 100 bytes a tick this takes 51 ticks, so there are 50 waits of 10 ms between them.
-  payload = List.filled(5100 - header_size, u8('x'))
+  payload = filler(5100 - header_size)
   start = Clock.monotonic()
   check_first_frame(archive, publish(logger, payload), payload)
   if Clock.monotonic() - start < 490ms { panic("the link ran faster than its capacity") }
@@ -39,10 +39,9 @@ fn check_backlogs_fit_in_memory(port: net.Port) {
   rig = open(port, "declare strain 8 1000")
   desk = open(port, "subscribe strain radio 1")
   logger = open(port, "declare log {largest} 1")
-  var archives = List<net.Conn>()
-  for _ in 0..256 { archives.push(open(port, "subscribe log radio")) }
+  _archives = open_many(port, 256, _ => "subscribe log radio")
 
-  page = List.filled(largest, u8('x'))
+  page = filler(largest)
   for _ in 0..6 {
     _ = publish(logger, page)
     wait_for_next_tick(logger)
@@ -51,20 +50,15 @@ fn check_backlogs_fit_in_memory(port: net.Port) {
   check_first_frame(desk, publish(rig, "17.25"), "17.25")
 }
 
-data Camera { connection: net.Conn, screens: List<net.Conn>, accepted_at: List<Int> = [] }
-
 // There's memory for each camera's copies, but not if the earlier ones' are still held.
 fn check_sent_backlogs_are_freed(port: net.Port) {
-  picture = List.filled(largest, u8('x'))
-  var cameras = List<Camera>()
+  picture = filler(largest)
+  var cameras = List<Topic>()
   for number in 0..16 {
-    connection = open(port, "declare video-{number} {largest} 1")
-    var screens = List<net.Conn>()
-    for _ in 0..60 { screens.push(open(port, "subscribe video-{number} cable")) }
-
-    tick = publish(connection, picture)
-    for screen in screens { check_first_frame(screen, tick, picture) }
-    cameras.push(Camera { connection, screens })
+    var camera = Topic.open(port, "video-{number}", "{largest} 1", 60, "cable")
+    camera.accepted_at.push(publish(camera.publisher, picture))
+    camera.check_readers(picture)
+    cameras.push(camera)
   }
 }
 
@@ -73,10 +67,9 @@ fn check_stalled_archives_give_way(port: net.Port) {
   rig = open(port, "declare strain 8 1")
   desk = open(port, "subscribe strain cable 1")
   logger = open(port, "declare log {largest} 1")
-  var archives = List<net.Conn>()
-  for _ in 0..200 { archives.push(open(port, "subscribe log cable")) }
+  var archives = open_many(port, 200, _ => "subscribe log cable")
 
-  page = List.filled(largest, u8('x'))
+  page = filler(largest)
   var accepted_at = List<Int>()
   for _ in 0..200 {
     _ = publish(logger, page)
@@ -102,31 +95,21 @@ fn check_stalled_archives_give_way(port: net.Port) {
 // would fit by themselves, but not all of them together.
 fn check_accepted_messages_fit_in_memory(port: net.Port) {
   interval = 35
-  var cameras = List<Camera>()
-  for number in 0..5 {
-    connection = open(port, "declare video-{number} {largest} {interval}")
-    var screens = List<net.Conn>()
-    for _ in 0..100 {
-      screens.push(open(port, "subscribe video-{number} cable 1000"))
-    }
+  var cameras = List.filled_by(5, number => {
+    Topic.open(port, "video-{number}", "{largest} {interval}", 100, "cable 1000")
+  })
 
-    cameras.push(Camera { connection, screens })
-  }
-
-  picture = List.filled(largest, u8('x'))
+  picture = filler(largest)
   for _ in 0..10 {  // TCP holds about the first six.
     for edit camera in cameras {
-      reply = try_publish(camera.connection, picture)
-      if reply != "refused full" { camera.accepted_at.push(tick_of(reply)) }
+      if try_publish(camera.publisher, picture) is some(tick) { camera.accepted_at.push(tick) }
     }
 
-    for _ in 0..interval { wait_for_next_tick(cameras[0].connection) }
+    for _ in 0..interval { wait_for_next_tick(cameras[0].publisher) }
   }
 
   if cameras[0].accepted_at.is_empty() { panic("a message that fitted was refused") }
-  for camera in cameras {
-    for screen in camera.screens { check_frames(screen, camera.accepted_at, picture) }
-  }
+  for camera in cameras { camera.check_readers(picture) }
 }
 
 // All that has arrived on a connection, which has to be still open.
@@ -150,41 +133,32 @@ fn check_some_frames(stream: [u8], ticks: [Int], payload: [u8]) {
   panic("a frame was damaged, repeated or out of order")
 }
 
-data Logger { connection: net.Conn, archive: net.Conn, page: List<u8>, accepted_at: List<Int> = [] }
-
 fn check_logs_give_way(port: net.Port) {
   rig = open(port, "declare strain 8 1")
   desk = open(port, "subscribe strain radio 1")
-  var loggers = List<Logger>()
-  for number in 0..300 {
-    connection = open(port, "declare log{number} 4096 1")
-    archive = open(port, "subscribe log{number} radio")
-    loggers.push(Logger { connection, archive, page: number.zero_pad(4).repeat(1024).into_bytes() })
-  }
+  var logs = List.filled_by(300, number => Topic.open(port, "log{number}", "4096 1", 1, "radio"))
+  pages = List.filled_by(300, number => number.zero_pad(4).repeat(1024).into_bytes())
 
   var accepted_at = List<Int>()
   for _ in 0..150 {
     accepted_at.push(publish(rig, "17.25"))
-    for edit logger in loggers {
-      logger.accepted_at.push(publish(logger.connection, logger.page))
-    }
+    for at, edit log in logs { log.accepted_at.push(publish(log.publisher, pages[at])) }
 
     wait_for_next_tick(rig)
   }
 
   check_frames(desk, accepted_at, "17.25")
-  for logger in loggers {
-    check_some_frames(read_arrived(logger.archive), logger.accepted_at, logger.page)
+  for at, log in logs {
+    check_some_frames(read_arrived(log.readers[0]), log.accepted_at, pages[at])
   }
 }
 
 fn check_one_topic_with_both_kinds(port: net.Port) {
   rig = open(port, "declare wave 4096 1")
   desk = open(port, "subscribe wave cable 1")
-  var archives = List<net.Conn>()
-  for _ in 0..400 { archives.push(open(port, "subscribe wave radio")) }
+  archives = open_many(port, 400, _ => "subscribe wave radio")
 
-  wave = List.filled(4096, u8('x'))
+  wave = filler(4096)
   var accepted_at = List<Int>()
   for sequence in 0..150 {
     tick = publish(rig, wave)
@@ -196,22 +170,10 @@ fn check_one_topic_with_both_kinds(port: net.Port) {
   for archive in archives { check_some_frames(read_arrived(archive), accepted_at, wave) }
 }
 
-// Sends `count` messages without waiting, and returns the tick of each one that there was memory
-// for.
-fn publish_burst(connection: net.Conn, count: Size, payload: [u8]) -> List<Int> {
-  message = concat(["publish {payload.size}\n", payload, "\n"])
-  connection.add(List.filled(count, message).join([]))
-
-  var replies = List<u8>()
-  while replies.count(byte => byte == '\n') < count { replies.extend(read_bytes(connection, 1)) }
-  replies.utf8_lossy().lines().filter(reply => reply != "refused full").map(reply => tick_of(reply))
-}
-
 // The longest burst is 21,845 empty messages, and each takes more memory in a queue than its frame.
 fn check_longest_burst(port: net.Port, desk_count: Size, fits: Bool) {
   rig = open(port, "declare ping 0 45 {21_845 * 45 - 1}")
-  var desks = List<net.Conn>()
-  for _ in 0..desk_count { desks.push(open(port, "subscribe ping cable 1000000")) }
+  desks = open_many(port, desk_count, _ => "subscribe ping cable 1000000")
 
   var accepted_at = List<Int>()
   for _ in 0..5 { accepted_at.append(publish_burst(rig, 21_845 / 5, [])) }
@@ -222,102 +184,73 @@ fn check_longest_burst(port: net.Port, desk_count: Size, fits: Bool) {
   for desk in desks { check_frames(desk, accepted_at, []) }
 
   // The queues have given their memory back, so there's room for these copies.
-  var cameras = List<Camera>()
-  for number in 0..2 {
-    connection = open(port, "declare video-{number} {largest} 1000")
-    var screens = List<net.Conn>()
-    for _ in 0..200 {
-      screens.push(open(port, "subscribe video-{number} cable 1000000"))
-    }
+  var cameras = List.filled_by(2, number => {
+    Topic.open(port, "video-{number}", "{largest} 1000", 200, "cable 1000000")
+  })
 
-    cameras.push(Camera { connection, screens })
-  }
-
-  wait_for_next_tick(cameras[0].connection)
-  picture = List.filled(largest, u8('x'))
-  for edit camera in cameras { camera.accepted_at.push(publish(camera.connection, picture)) }
-  for camera in cameras {
-    for screen in camera.screens { check_frames(screen, camera.accepted_at, picture) }
-  }
+  wait_for_next_tick(cameras[0].publisher)
+  picture = filler(largest)
+  for edit camera in cameras { camera.accepted_at.push(publish(camera.publisher, picture)) }
+  for camera in cameras { camera.check_readers(picture) }
 }
 
 // Nobody reads until the end, nor falls far enough behind to be cut off.
 fn check_large_bursts_fit_in_memory(port: net.Port) {
-  var cameras = List<Camera>()
-  for number in 0..4 {
-    connection = open(port, "declare video-{number} 50000 25 124")
-    var screens = List<net.Conn>()
-    for _ in 0..100 {
-      screens.push(open(port, "subscribe video-{number} cable 1000"))
-    }
+  var cameras = List.filled_by(4, number => {
+    Topic.open(port, "video-{number}", "50000 25 124", 100, "cable 1000")
+  })
 
-    cameras.push(Camera { connection, screens })
-  }
-
-  picture = List.filled(50_000, u8('x'))
+  picture = filler(50_000)
   for edit camera in cameras {
-    camera.accepted_at = publish_burst(camera.connection, 5, picture)
+    camera.accepted_at = publish_burst(camera.publisher, 5, picture)
   }
 
   if cameras[0].accepted_at.size < 3 { panic("a message that fitted was refused") }
 
-  for _ in 0..100 { wait_for_next_tick(cameras[0].connection) }
-  for camera in cameras {
-    for screen in camera.screens { check_frames(screen, camera.accepted_at, picture) }
-  }
+  for _ in 0..100 { wait_for_next_tick(cameras[0].publisher) }
+  for camera in cameras { camera.check_readers(picture) }
 }
 
 // There's memory to read all of the cameras' messages at once, until bursts have taken it.
 fn check_bursts_cost_no_publisher_its_connection(port: net.Port) {
-  var cameras = List<net.Conn>()
-  for number in 0..400 {
-    cameras.push(open(port, "declare video-{number} {largest} 1"))
-  }
+  cameras = open_many(port, 400, number => "declare video-{number} {largest} 1")
+  pings = List.filled_by(30, number => {
+    Topic.open(port, "ping-{number}", "0 45 {21_845 * 45 - 1}", 1, "radio 1000000")
+  })
 
-  var rigs = List<net.Conn>(), desks = List<net.Conn>()
-  for number in 0..30 {
-    rigs.push(open(port, "declare ping-{number} 0 45 {21_845 * 45 - 1}"))
-    desks.push(open(port, "subscribe ping-{number} radio 1000000"))
-  }
-
-  accepted = rigs.map(rig => publish_burst(rig, 21_845, []).size)
+  accepted = pings.map(ping => publish_burst(ping.publisher, 21_845, []).size)
   if accepted.sum() == 30 * 21_845 { panic("the bursts didn't fill the memory") }
 
-  picture = List.filled(largest, u8('x'))
-  for camera in cameras { camera.add(concat(["publish {largest}\n", picture[1..]])) }
+  message = messages(1, filler(largest))
+  for camera in cameras { camera.add(message[..message.size - 2]) }
   for camera in cameras {
-    reply = ask(camera, "x\n")
-    if reply != "refused full" { _ = tick_of(reply) }
-    _ = ask(camera, "clock\n")
+    camera.add(message[message.size - 2..])
+    _ = read_accepted_ticks(camera, 1)
   }
 }
 
 // The links are wide, so whole bursts are written at once, to screens that soon stop taking them.
 fn check_bursts_cost_no_paused_subscriber_its_connection(port: net.Port) {
-  var cameras = List<Camera>()
-  for number in 0..400 {
-    connection = open(port, "declare video-{number} 65524 1 3")
-    screen = open(port, "subscribe video-{number} cable-{number % 40} 1000")
-    cameras.push(Camera { connection, screens: [screen] })
-  }
+  var cameras = List.filled_by(400, number => {
+    Topic.open(port, "video-{number}", "65524 1 3", 1, "cable-{number % 40} 1000")
+  })
 
-  picture = List.filled(65_524, u8('x'))
+  picture = filler(65_524)
   for _ in 0..2 {  // TCP holds about the first six.
     for edit camera in cameras {
-      camera.accepted_at.append(publish_burst(camera.connection, 4, picture))
+      camera.accepted_at.append(publish_burst(camera.publisher, 4, picture))
     }
 
-    for _ in 0..4 { wait_for_next_tick(cameras[0].connection) }
+    for _ in 0..4 { wait_for_next_tick(cameras[0].publisher) }
   }
 
   _ = tasks.sleep(3s)
-  for camera in cameras { check_frames(camera.screens[0], camera.accepted_at, picture) }
+  for camera in cameras { camera.check_readers(picture) }
 }
 
 // A kept message may arrive in the same read as the `ok`, so these connections can't use `ask`.
 fn open_all_with_kept(port: net.Port, command: Str, kept: [u8]) -> List<net.Conn> {
-  var connections = List<net.Conn>()
-  for _ in 0..1000 { connections.push(net.connect("127.0.0.1", port)) }
+  connections = List.filled_by(1000, _ => connect(port))
   for connection in connections { connection.add("{command}\n") }
 
   expected = concat(["ok\n", kept])
@@ -331,7 +264,7 @@ fn open_all_with_kept(port: net.Port, command: Str, kept: [u8]) -> List<net.Conn
 // The link is full of both kinds of subscriber, and the reserved ones are then sent a long burst.
 fn check_kept_message_on_the_fullest_link(port: net.Port) {
   rig = open(port, "declare page 1024 1000 {253 * 1000 - 1}")
-  page = List.filled_by(1024, i => u8(i % 251))
+  page = pattern(1024)
   kept = frame(0, publish(rig, page), page)
   displays = open_all_with_kept(port, "subscribe page cable 1000 latest", kept)
   _ = open_all_with_kept(port, "subscribe page cable latest", kept)
@@ -352,7 +285,7 @@ fn check_shutdown_sends_everything(port: net.Port) {
   rig = open(port, "declare dump 7988 400")
   desk = open(port, "subscribe dump radio 400")
 
-  dump = List.filled(7988, u8('x'))
+  dump = filler(7988)
   start = Clock.monotonic()
   tick = publish(rig, dump)
   stop_broker(server, 30s)
@@ -368,7 +301,7 @@ fn check_unread_bytes_dont_hold_up_a_shutdown(port: net.Port) {
   server = start_broker(port, memory: "1G", links: "--link radio=1100")
   logger = open(port, "declare log {largest} 1")
   archive = open(port, "subscribe log radio")
-  page = List.filled(largest, u8('x'))
+  page = filler(largest)
   var accepted_at = List<Int>()
   for _ in 0..3 {
     accepted_at.push(publish(logger, page))
@@ -384,7 +317,7 @@ fn check_interrupt_sends_everything(port: net.Port) {
   rig = open(port, "declare dump 1988 100")
   desk = open(port, "subscribe dump radio 100")
 
-  dump = List.filled(1988, u8('x'))
+  dump = filler(1988)
   tick = publish(rig, dump)
   stop_broker(server, 30s, signal: :int)
   check_first_frame(desk, tick, dump)
@@ -396,7 +329,7 @@ fn check_interrupt_cuts_a_shutdown_short(port: net.Port) {
   server = start_broker(port, memory: "1G", links: "--link radio=20")
   rig = open(port, "declare dump 19988 1000")
   desk = open(port, "subscribe dump radio 1000")
-  _ = publish(rig, List.filled(19_988, u8('x')))
+  _ = publish(rig, filler(19_988))
 
   send_signal(server, :term)
   if has_ended_within(server, 1500ms) { panic("a shutdown didn't wait for a reserved message") }
@@ -417,8 +350,7 @@ fn check_port_is_not_shared(port: net.Port) {
   if Exec.stream(second, :output)?.next() is not none { panic("a second broker is listening") }
   if exec.wait_for_end(second) is not :exited(1) { panic("a second broker didn't exit with 1") }
 
-  first = net.connect("127.0.0.1", port)
-  if not ask(first, "clock\n").starts_with("ok ") { panic("the first broker was disturbed") }
+  check_answers_clock(connect(port))
 }
 
 fn main() {

@@ -143,6 +143,31 @@ pub fn check_first_frame(connection: net.Conn, tick: Int, payload: [u8]) {
   check_frames(connection, [tick], payload)
 }
 
+// All that has arrived on a connection, which has to be still open.
+pub fn read_arrived(connection: net.Conn) -> List<u8> {
+  var bytes = List<u8>()
+  loop {
+    :ok(size) = Net.read_some(connection, edit bytes, largest) else panic("the broker hung up")
+    if size == 0 { return bytes }
+  }
+}
+
+// The stream may skip messages and stop anywhere, but what it has is unbroken and in order.
+pub fn check_some_frames(stream: [u8], ticks: [Int], payload: [u8]) {
+  var rest = stream
+  for sequence, tick in ticks {
+    whole = frame(sequence, tick, payload)
+    if whole.starts_with(rest) { return }
+    if rest.starts_with(whole) { rest = rest[whole.size..] }
+  }
+
+  panic("a frame was damaged, repeated or out of order")
+}
+
+pub fn check_still_open(connection: net.Conn) {
+  if Net.peek(connection) is :broken { panic("a subscriber lost its connection") }
+}
+
 // This doesn't wait for the broker to listen.
 pub fn launch_broker(port: net.Port, memory: Str, links: Str) -> exec.Child {
   program = Env.get("PROGRAM") else panic("PROGRAM isn't set")

@@ -1,10 +1,11 @@
-// Checks that the built broker only accepts reservations that it has the memory to serve.
+// Checks that the built broker only accepts reservations and reserved messages that it has the
+// memory to serve.
 import net
 import settings
 import tasks
 import ./client {
-  largest, ask, check_first_frame, connect, filler, frame, open, open_many, pattern, publish,
-  read_bytes, wait_until_tick, with_broker,
+  Topic, largest, ask, check_first_frame, connect, filler, frame, open, open_many, pattern, publish,
+  read_bytes, try_publish, wait_for_next_tick, wait_until_tick, with_broker,
 }
 
 const links = "--link cable=1000000 --link radio=2000"
@@ -96,6 +97,27 @@ fn check_fullest_broker_leaves_room(port: net.Port, rig_count: Size) {
   if latecomers.accepted.any(desk => Net.peek(desk) is not :quiet) { panic("a desk was disturbed") }
 }
 
+// Nobody reads until the end, nor falls far enough behind to be cut off. Each message's copies
+// would fit by themselves, but not all of them together.
+fn check_accepted_messages_fit_in_memory(port: net.Port) {
+  interval = 35
+  var cameras = List.filled_by(5, number => {
+    Topic.open(port, "video-{number}", "{largest} {interval}", 100, "cable 1000")
+  })
+
+  picture = filler(largest)
+  for _ in 0..10 {  // TCP holds about the first six.
+    for edit camera in cameras {
+      if try_publish(camera.publisher, picture) is some(tick) { camera.accepted_at.push(tick) }
+    }
+
+    for _ in 0..interval { wait_for_next_tick(cameras[0].publisher) }
+  }
+
+  if cameras[0].accepted_at.is_empty() { panic("a message that fitted was refused") }
+  for camera in cameras { camera.check_readers(picture) }
+}
+
 fn main() {
   port = settings.port("PORT") else panic("PORT isn't set")
   with_broker(port, memory: "64M", links, () => check_later_reservations_leave_room(port, 301))
@@ -107,4 +129,6 @@ fn main() {
   for rig_count in [1, 650, 1300] {
     with_broker(port, memory: "64M", links, () => check_fullest_broker_leaves_room(port, rig_count))
   }
+
+  with_broker(port, memory: "64M", () => check_accepted_messages_fit_in_memory(port))
 }

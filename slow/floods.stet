@@ -30,7 +30,12 @@ fn publish_command(size: Size) -> Text { messages(1, filler(size)).utf8_lossy() 
 // Each flooder writes `command` over and over, as fast as TCP takes it, and reads its replies.
 data Flood { count: Size, terms: Text = "8 100", command: Text = publish_command(1) }
 
+fn Flood.describe(self) -> Text {
+  "{@count} flooders that declared `{@terms}` and send `{@command.cut('\n').0}`"
+}
+
 fn Flood.run(self, run: Run, delay: Duration = 0s) {
+  Console.print("starting {@describe()}")
   flooders = open_many(run.port, @count, number => "declare f{number} {@terms}")
 
   commands = @command.repeat((64 << 10).ceil_div(@command.size))
@@ -133,16 +138,25 @@ fn read_frames(reader: net.Conn, payload: [u8], end: MonotonicTime) -> List<Int>
 }
 
 // A few may be refused, where the machine made the broker miss ticks.
-fn check_prompt(replies: [Reply]) {
+fn check_prompt(replies: [Reply], flood: Flood) {
   refused = replies.count(reply => not reply.is_ok())
-  if refused * 50 > replies.size { panic("{refused} of {replies.size} messages were refused") }
-  if replies.any(reply => reply.delay >= 500ms) { panic("a reply took half a second") }
+  if refused * 50 > replies.size {
+    panic("{refused} of {replies.size} messages were refused beside {flood.describe()}")
+  }
+
+  if replies.any(reply => reply.delay >= 500ms) {
+    panic("a reply took half a second beside {flood.describe()}")
+  }
 }
 
 fn check_punctual_camera_is_served(port: net.Port, flood: Flood) {
   camera = Camera { topic: "cam", terms: "2 6", count: 500, period: 20ms, deadline: 5 }
   run = Run.new(port, 10s)
-  cores.each(2, core => if core == 0 { check_prompt(camera.run(run)) } else { flood.run(run) })
+  cores.each(2, core => if core == 0 {
+    check_prompt(camera.run(run), flood)
+  } else {
+    flood.run(run)
+  })
 }
 
 // The dump takes the whole link for over half a second, so the camera's frames come in bursts.
@@ -158,11 +172,12 @@ fn check_prompt_readers_stay(port: net.Port) {
     reader_count: 900,
   }
 
+  flood = Flood { count: 250 }
   run = Run.new(port, 40s)
   cores.each(3, core => match core {
-    0 => check_prompt(camera.run(run))
+    0 => check_prompt(camera.run(run), flood)
     1 => _ = dump.run(run)
-    else => Flood { count: 250 }.run(run)
+    else => flood.run(run)
   })
 }
 

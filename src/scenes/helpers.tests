@@ -25,8 +25,7 @@ pub fn publish_burst(connection: Str, count: Size, size: Size) -> Text {
 // Publishes a message of this size, and returns the frame that its subscribers should get.
 pub fn publish_frame(connection: Str, sequence: u32, size: Size) -> List<u8> {
   payload = "x".repeat(size)
-  tick = publish(connection, payload).trim().strip_prefix("ok ")?.to_int() else panic("refused")
-  frame(sequence, u32(tick), payload)
+  frame(sequence, tick_of(publish(connection, payload)), payload)
 }
 
 pub fn tick_of(reply: Str) -> u32 {
@@ -39,8 +38,9 @@ pub fn frame(sequence: u32, tick: u32, payload: Str) -> List<u8> {
 
 pub fn receive(connection: Str) -> List<u8> { write_bytes(connection, [], 50ms).bytes() }
 
-pub fn read_to_end(connection: Str) -> scenarios.Reply {
-  write_bytes_until(connection, [], 30s, _ => false)
+// Reads until the connection is closed, or the time is up.
+pub fn read_to_end(connection: Str, time: Duration = 30s) -> scenarios.Reply {
+  write_bytes_until(connection, [], time, _ => false)
 }
 
 pub fn is_closed(connection: Str) -> Bool { write_bytes(connection, [], 50ms).is_closed() }

@@ -1,10 +1,10 @@
 // What a shutdown sends, whom it waits for, and what it refuses meanwhile.
 import random
 import tasks
-import server/scenarios { checkpoint, close, send_sigterm, wait, write_bytes_until }
+import server/scenarios { close, wait, write_bytes_until }
 import ./helpers {
   frame, next_tick, publish, publish_burst, publish_frame, read_to_end, receive, send, shut_down,
-  with_server,
+  tick_of, with_server,
 }
 
 with scenarios
@@ -27,11 +27,9 @@ test "a subscriber may wait in silence, and a shutdown first sends it what was a
     next_tick()
     expect publish("rig", "123456789012345678") == "ok 121\n"
 
-    since = checkpoint()
-    send_sigterm()
-    rest = write_bytes_until("desk", [], 5s, _ => false)
+    _ = shut_down()
+    rest = read_to_end("desk", 5s)
     expect rest.bytes() == frame(sequence: 0, tick: 121, "123456789012345678") and rest.is_closed()
-    expect since.exit_codes() == [0]
   })
 }
 
@@ -55,8 +53,7 @@ test "a shutdown sends all of an accepted burst" {
     expect send("desk", "subscribe dump radio 400\n") == "ok\n"
     var burst = List<u8>()
     for sequence, reply in publish_burst("rig", 4, 9988).lines() {
-      tick = reply.strip_prefix("ok ")?.to_int() else panic("refused")
-      burst.extend(frame(u32(sequence), u32(tick), "x".repeat(9988)))
+      burst.extend(frame(u32(sequence), tick_of(reply), "x".repeat(9988)))
     }
 
     (time, stream) = tasks.all(shut_down, () => read_to_end("desk"))
@@ -103,10 +100,7 @@ test "a shutdown waits for a reserved subscriber that has paused, and refuses ne
 test "a shutdown doesn't wait for an idle client" {
   with_server(() => {
     expect send("rig", "declare strain 8 5\n") == "ok\n"
-    since = checkpoint()
-    send_sigterm()
-    expect since.exit_codes() == [0]
-    expect checkpoint().at - since.at < 1000
+    expect shut_down() < 1s
   })
 }
 
@@ -158,10 +152,7 @@ test "a shutdown goes on ticking for two seconds for an unreserved backlog, and 
     page = "x".repeat(1000)
     expect publish("logger", page) == "ok 0\n"
 
-    since = checkpoint()
-    send_sigterm()
-    expect since.exit_codes() == [0]
-    expect checkpoint().at - since.at < 3000
+    expect shut_down() < 3s
     expect receive("archive") == frame(sequence: 0, tick: 0, page)[..40]
   })
 }
@@ -186,8 +177,8 @@ test "a message that arrives after a shutdown has dismissed its subscriber is re
     expect send("desk", "subscribe strain radio {each("1", "")}\n") == "ok\n"
     expect send("rig", "publish 5\n17") == ""
 
-    _ = tasks.all(send_sigterm, () => {
-      rest = write_bytes_until("desk", [], 1s, _ => false)
+    _ = tasks.all(shut_down, () => {
+      rest = read_to_end("desk", 1s)
       expect rest.bytes().is_empty() and rest.is_closed()
       expect send("rig", ".25\n") == "refused closing\n"
     })

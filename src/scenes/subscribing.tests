@@ -1,7 +1,7 @@
 // Who is admitted to a link, what each tick sends them, and subscribers that fall behind.
 import tasks
-import server/scenarios { close, wait, write_bytes_until }
-import ./helpers { frame, next_tick, publish, receive, send, with_server }
+import server/scenarios { close, wait }
+import ./helpers { frame, next_tick, publish, read_to_end, receive, send, with_server }
 
 with scenarios
 
@@ -127,7 +127,7 @@ test "a subscriber that stops reading delays nobody, and loses its reservation" 
     }
 
     expect send("extra-15", "subscribe video cable 1\n") == "refused no_room\n"
-    expect write_bytes_until("stalled", [], 5s, _ => false).is_closed()
+    expect read_to_end("stalled", 5s).is_closed()
   })
 }
 

@@ -44,9 +44,9 @@ None.
   its wait is over.
 
 **Sharing a link**
-- A request to reserve that would be sent a kept message counts as one more largest frame until that has
-  left, however small it is and however long until the next may come. So its offer stays good when the kept
-  message is replaced.
+- A request to reserve that would be sent a kept message counts as one more largest frame, however small
+  that message is and however long until the next may come. So its offer stays good when the kept message
+  is replaced. The extra room is free again once that message has left.
 - When a subscriber leaves, its queued messages are dropped and its room is free at once, apart from
   what the others still need for messages that had been waiting behind it.
 - Of two messages that are due in the same tick, the older subscription's goes first.

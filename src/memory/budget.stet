@@ -3,7 +3,8 @@
 // The broker aims to keep within this much of its limit.
 fn ceiling(limit: Size) -> Size { limit / 100 * 70 }
 
-// The most that's set aside for reservations' next messages, and so the most that one may need.
+// The most that's set aside for reservations' next messages, and so the most that one topic's
+// reservations may need.
 fn most_set_aside(limit: Size) -> Size { limit / 100 * 30 }
 
 fn largest_unreserved_share(limit: Size) -> Size { limit / 8 }
@@ -46,7 +47,7 @@ fn Budget.unreserved_share(self) -> Size {
 
 fn round_down_to_even(size: Size) -> Size { size - size % 2 }
 
-// Whether so much is spare that nobody's share has had to shrink.
+// Whether so much is spare that the unreserved share hasn't had to shrink.
 pub fn Budget.is_ample(self) -> Bool {
   @fits() and @unreserved_share() == round_down_to_even(largest_unreserved_share(@limit))
 }
